@@ -1,0 +1,76 @@
+// Advances through the three exports side by side, looking only one row ahead in each.
+import ./exports { Export }
+import ./rows { Row, System }
+
+// What one export says about one subscriber. A conflict keeps the first two rows that differ.
+pub type Entry = absent | one(Row) | conflicting(Row, Row)
+
+pub data Subscriber { number: u64, billing: Entry, access: Entry, delivery: Entry }
+
+pub fn Subscriber.entry(self, system: System) -> read Entry {
+  match system {
+    :billing => @billing
+    :access => @access
+    :delivery => @delivery
+  }
+}
+
+fn Entry.plus(take self, take row: Row) -> Entry {
+  // A row only stands alone if every row so far was the same, so a conflict is never forgotten.
+  claim if (old self) is :absent or old self == Entry.one(old row) {
+    result == Entry.one(old row)
+  } else {
+    result is :conflicting(_, _)
+  }
+
+  match self {
+    :absent => :one(row)
+    :one(first) if first != row => :conflicting(first, row)
+    :one(_) | :conflicting(_, _) => self
+  }
+}
+
+// An export and its next row, which is none once it has ended cleanly.
+type Cursor { export: Export, next: Row? }
+
+fn Cursor.start<E>(system: System, source: fn(System) -> List<u8>? fails E) -> Cursor {
+  var export = Export.new(system)
+  next = export.next_row(() => source(system))
+  Cursor { export, next }
+}
+
+// Moves past all of this subscriber's rows. They're only absent if the export has reached a higher
+// number or its end.
+fn Cursor.take_entry<E>(edit self, number: u64, source: fn(System) -> List<u8>? fails E) -> Entry {
+  system = @export.system
+  var entry = Entry.absent
+  while @next?.subscriber == number {
+    following = @export.next_row(() => source(system))
+    entry = entry.plus(replace(edit @next, following) else panic("the loop saw a row"))
+  }
+
+  entry
+}
+
+fn lower(a: u64?, b: u64?) -> u64? {
+  if a is some(x) and b is some(y) { min(x, y) } else { a else b }
+}
+
+// Visits each subscriber once, in order. `source` returns the next chunk of a system's export.
+// An export may still turn out to be bad after a visit, so act on nothing until this has returned.
+pub fn each_subscriber<E>(source: fn(System) -> List<u8>? fails E, visit: fn(Subscriber) fails E) {
+  var billing = Cursor.start(:billing, source)
+  var access = Cursor.start(:access, source)
+  var delivery = Cursor.start(:delivery, source)
+  loop {
+    lowest =
+      lower(billing.next?.subscriber, lower(access.next?.subscriber, delivery.next?.subscriber))
+    number = lowest else break
+    visit(Subscriber {
+      number,
+      billing: billing.take_entry(number, source),
+      access: access.take_entry(number, source),
+      delivery: delivery.take_entry(number, source),
+    })
+  }
+}
