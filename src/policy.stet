@@ -1,0 +1,92 @@
+// Compares what billing says a reader is owed with what access or delivery gives them.
+import ./rows { Day, Row, Span, System }
+
+// The systems that can be corrected.
+pub table Service | system: System {
+  access          | :access
+  delivery        | :delivery
+}
+
+pub data Policy {
+  today: Day,
+  grace_days: u32,
+  plans: Map<Text, List<Service>>,  // What each plan includes.
+}
+
+pub type Action = start | change | stop
+
+// Why the exports don't settle what should be done.
+pub type Doubt = unknown_plan(Text) | runs_before_term | holds_differ
+
+// A start or a change has the row as it should be, and a stop has the row to remove.
+pub type Verdict = leave | correct(Action, Row) | refer(Doubt)
+
+// This is 9999-12-31, which billing systems use for a term with no end.
+const last_day = 2_932_896
+
+fn Policy.last_owed_day(self, billed: Row) -> Day {
+  if billed.is_canceled { billed.term.last } else { min(billed.term.last + @grace_days, last_day) }
+}
+
+// Returns the part of a row's hold that isn't past. Systems may disagree about the rest.
+fn Policy.remaining_hold(self, row: Row) -> Span? {
+  hold = try row.hold
+  if hold.last < @today { none } else { Span { first: max(hold.first, @today), last: hold.last } }
+}
+
+// `billed` is the reader's row in billing, and `current` is their row in the service's own system.
+pub fn Policy.decide(self, service: Service, billed: Row?, current: Row?) -> Verdict {
+  // A plan that the desk hasn't listed, such as a staff pass, may have rules of its own.
+  if current is some(row) and row.term.last >= @today and not @plans.has(row.plan) {
+    return :refer(:unknown_plan(row.plan))
+  }
+
+  account = billed else return @stop_if_running(current)
+  if @last_owed_day(account) < @today { return @stop_if_running(current) }
+  included = @plans.get(account.plan) else return :refer(:unknown_plan(account.plan))
+
+  // Billing may show only a renewal, while the term before it is still running.
+  if account.term.first > @today {
+    is_running = current is some(row) and row.term.has(@today)
+    return if is_running { :refer(:runs_before_term) } else { :leave }
+  }
+
+  if included.has(service) {
+    @provide(service, account, current)
+  } else {
+    @stop_if_running(current)
+  }
+}
+
+fn Policy.stop_if_running(self, current: Row?) -> Verdict {
+  if current is some(row) and row.term.has(@today) { :correct(:stop, row) } else { :leave }
+}
+
+// Decides for a reader who is owed this service today.
+fn Policy.provide(self, service: Service, billed: Row, current: Row?) -> Verdict {
+  hold = if service == :delivery { @remaining_hold(billed) } else { none }
+  current_hold = if current is some(row) { @remaining_hold(row) } else { none }
+
+  // The reader may have told only the carrier, so delivery's own hold is never overwritten.
+  if current_hold is not none and current_hold != hold { return :refer(:holds_differ) }
+
+  wanted = Row {
+    subscriber: billed.subscriber,
+    plan: billed.plan,
+    term: Span { first: billed.term.first, last: @last_owed_day(billed) },
+    hold: if hold is none { none } else { billed.hold },
+  }
+
+  if current is some(row) and row.term.has(@today) {
+    if row.plan == billed.plan and row.term.last >= billed.term.last and current_hold == hold {
+      return :leave
+    }
+
+    // An earlier last day would be a removal that the desk's limit never counted.
+    term = Span { first: row.term.first, last: max(row.term.last, wanted.term.last) }
+    return :correct(:change, Row { ..wanted, term })
+  }
+
+  is_away = hold is some(days) and days.has(@today)
+  if is_away { :leave } else { :correct(:start, wanted) }
+}

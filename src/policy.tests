@@ -1,0 +1,93 @@
+const desk = Policy {
+  today: 100,
+  grace_days: 14,
+  plans: Map.of_pairs([
+    ("digital", [Service.access]),
+    ("daily", [:access, :delivery]),
+    ("sunday", [:access, :delivery]),
+  ]),
+}
+
+fn row(plan: Str, first: Day, last: Day) -> Row {
+  Row { subscriber: 1, plan, term: Span { first, last } }
+}
+
+fn Row.held(self, first: Day, last: Day) -> Row { Row { ..self, hold: Span { first, last } } }
+
+test "a service that covers the paid term is left alone" {
+  current = row("daily", each(10, 50, 100), each(200, 214, last_day))
+  expect desk.decide(each(Service.all), row("daily", 50, 200), current) == :leave
+}
+
+test "a paying reader who is locked out is started, through the grace period" {
+  current: Row? = each(none, row("daily", 0, 99), row("daily", 101, 200), row("retired", 0, 99))
+  expect desk.decide(each(Service.all), row("daily", 100, 200), current)
+    == :correct(:start, row("daily", 100, 214))
+}
+
+test "a term with no end stays that way" {
+  lifetime = row("daily", 0, last_day)
+  expect desk.decide(:access, lifetime, none) == :correct(:start, lifetime)
+}
+
+test "a wrong plan or an early end is changed, and a late end is kept" {
+  billed = row("daily", 50, 200)
+  expect desk.decide(:access, billed, row("daily", 0, 199))
+    == :correct(:change, row("daily", 0, 214))
+  expect desk.decide(:access, billed, row("sunday", 0, 300))
+    == :correct(:change, row("daily", 0, 300))
+}
+
+test "a service lasts through the last day of grace, and no longer" {
+  running = row("daily", 0, 500)
+  expect desk.decide(:access, row("daily", 0, 86), running) == :leave
+  expect desk.decide(:access, row("daily", 0, 86), row("daily", 0, 86))
+    == :correct(:start, row("daily", 0, 100))
+  expect desk.decide(:access, row("daily", 0, 85), running) == :correct(:stop, running)
+  expect desk.decide(:access, row("daily", 0, 85), row("daily", 0, 99)) == :leave
+}
+
+test "a reader who canceled gets what they paid for, and no grace" {
+  running = row("daily", 0, 500)
+  expect desk.decide(:access, Row { ..row("daily", 0, 100), is_canceled: true }, running) == :leave
+  expect desk.decide(:access, Row { ..row("daily", 0, 99), is_canceled: true }, running)
+    == :correct(:stop, running)
+}
+
+test "a service that billing doesn't cover is stopped" {
+  running = row("daily", 0, 500)
+  expect desk.decide(:delivery, none, running) == :correct(:stop, running)
+  expect desk.decide(:delivery, row("digital", 0, 200), running) == :correct(:stop, running)
+  expect desk.decide(:delivery, row("digital", 0, 200), none) == :leave
+}
+
+test "a vacation hold pauses delivery, but not access" {
+  away = row("daily", 0, 200).held(95, 100)
+  expect desk.decide(:delivery, away, none) == :leave
+  expect desk.decide(:delivery, away, away.held(each(90, 95, 100), 100)) == :leave
+  expect desk.decide(:delivery, away, row("daily", 0, 200))
+    == :correct(:change, row("daily", 0, 214).held(95, 100))
+  expect desk.decide(:access, away, none) == :correct(:start, row("daily", 0, 214))
+}
+
+test "a hold that's to come is passed on, and one that's over is ignored" {
+  paid = row("daily", 0, 200)
+  expect desk.decide(:delivery, paid.held(101, 110), none)
+    == :correct(:start, row("daily", 0, 214).held(101, 110))
+  expect desk.decide(:delivery, paid.held(90, 99), none) == :correct(:start, row("daily", 0, 214))
+  expect desk.decide(:delivery, paid.held(90, 99), paid.held(10, 20)) == :leave
+}
+
+test "a hold that only delivery knows of goes to a person, even if delivery has run out" {
+  paid = row("daily", 0, 200)
+  current = row("daily", 0, each(99, 200)).held(95, 105)
+  expect desk.decide(:delivery, each(paid, paid.held(95, 104)), current) == :refer(:holds_differ)
+}
+
+test "an unknown plan, or a service ahead of its term, goes to a person" {
+  running = row("daily", 0, 500)
+  expect desk.decide(:access, none, row("staff", 0, 500)) == :refer(:unknown_plan("staff"))
+  expect desk.decide(:access, row("promo", 0, 200), running) == :refer(:unknown_plan("promo"))
+  expect desk.decide(:access, row("daily", 101, 200), running) == :refer(:runs_before_term)
+  expect desk.decide(:access, row("daily", 101, 200), none) == :leave
+}
