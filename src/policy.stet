@@ -34,8 +34,65 @@ fn Policy.remaining_hold(self, row: Row) -> Span? {
   if hold.last < @today { none } else { Span { first: max(hold.first, @today), last: hold.last } }
 }
 
+// Whether the reader has paid for this service today, or is in the grace period for it.
+pub spec fn Policy.owes(self, service: Service, billed: Row?) -> Bool {
+  account = billed else return false
+  included = @plans.get(account.plan) else return false
+  days_late = @today - account.term.last
+  included.has(service)
+    and account.term.first <= @today
+    and (days_late <= 0 or (days_late <= @grace_days and not account.is_canceled))
+}
+
+spec fn runs_on(day: Day, row: Row?) -> Bool {
+  row is some(found) and found.term.first <= day <= found.term.last
+}
+
+spec fn is_held_on(day: Day, row: Row?) -> Bool {
+  row is some(found) and found.hold is some(hold) and hold.first <= day <= hold.last
+}
+
 // `billed` is the reader's row in billing, and `current` is their row in the service's own system.
 pub fn Policy.decide(self, service: Service, billed: Row?, current: Row?) -> Verdict {
+  // A service that's owed is never stopped, and no other is started or changed.
+  claim if result is :correct(action, _) { (action != :stop) == @owes(service, billed) }
+
+  // A start or a change gives the billed plan, from today through all that was paid for.
+  claim if result is :correct(:start | :change, row) {
+    billed is some(paid)
+      and row.subscriber == paid.subscriber
+      and row.plan == paid.plan
+      and runs_on(@today, row)
+      and row.term.last >= paid.term.last
+  }
+
+  // Only a stop ends a running service any sooner, and it names the row that's running.
+  claim if result is :correct(action, row) and current is some(was) and runs_on(@today, was) {
+    if action == :stop { row == was } else { row.term.last >= was.term.last }
+  }
+
+  claim if result is :correct(:stop, _) { runs_on(@today, current) }
+
+  // A reader who is locked out is never left so, unless they asked for no papers today.
+  claim if result is :leave and @owes(service, billed) {
+    (runs_on(@today, current) and not is_held_on(@today, current))
+      or (service == :delivery and is_held_on(@today, billed))
+  }
+
+  // No correction sends a paper on a day that either system has on hold.
+  claim if service == :delivery and result is :correct(:start | :change, row) {
+    every day: Day {
+      if day >= @today and (is_held_on(day, billed) or is_held_on(day, current)) {
+        is_held_on(day, row)
+      }
+    }
+  }
+
+  // No correction holds back a service on a day that the reader didn't ask for.
+  claim if result is :correct(:start | :change, row) {
+    row.hold is none or (service == :delivery and row.hold == billed?.hold)
+  }
+
   // A plan that the desk hasn't listed, such as a staff pass, may have rules of its own.
   if current is some(row) and row.term.last >= @today and not @plans.has(row.plan) {
     return :refer(:unknown_plan(row.plan))
@@ -89,4 +146,17 @@ fn Policy.provide(self, service: Service, billed: Row, current: Row?) -> Verdict
 
   is_away = hold is some(days) and days.has(@today)
   if is_away { :leave } else { :correct(:start, wanted) }
+}
+
+pub proof fn one_correction_is_enough(
+  policy: Policy,
+  service: Service,
+  billed: Row?,
+  current: Row?,
+) {
+  claim match policy.decide(service, billed, current) {
+    :correct(:stop, _) => policy.decide(service, billed, none) is :leave
+    :correct(_, row) => policy.decide(service, billed, row) is :leave
+    :leave | :refer(_) => true
+  }
 }
