@@ -1,0 +1,46 @@
+// Turns what the exports say about one subscriber into corrections, and cases for a person.
+import ./policy { Action, Doubt, Policy, Service }
+import ./rows { Row, System }
+import ./walk { Entry, Subscriber }
+
+// The two rows that were compared, which the report shows as evidence.
+pub data Comparison { subscriber: u64, service: Service, billed: Row?, current: Row? }
+
+pub data Correction { compared: Comparison, action: Action, row: Row }
+
+pub type Finding = correction(Correction) | doubt(Comparison, Doubt) | conflict(System, Row, Row)
+
+fn only_row(entry: Entry) -> Row? {
+  require entry is not :conflicting(_, _)
+
+  if entry is :one(row) { row } else { none }
+}
+
+pub fn of(subscriber: Subscriber, rules: Policy) -> List<Finding> {
+  var found = List<Finding>()
+  for system in System.all {
+    if subscriber.entry(system) is :conflicting(first, second) {
+      found.push(:conflict(system, first, second))
+    }
+  }
+
+  // Two people may share the number, so a conflict in one system casts doubt on the others too.
+  if not found.is_empty() { return found }
+
+  for service in Service.all {
+    compared = Comparison {
+      subscriber: subscriber.number,
+      service,
+      billed: only_row(subscriber.billing),
+      current: only_row(subscriber.entry(service.system)),
+    }
+
+    match rules.decide(service, compared.billed, compared.current) {
+      :leave => {}
+      :correct(action, row) => found.push(:correction(Correction { compared, action, row }))
+      :refer(doubt) => found.push(:doubt(compared, doubt))
+    }
+  }
+
+  found
+}
