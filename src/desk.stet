@@ -1,0 +1,21 @@
+// The circulation desk's settings, which are in desk.json in its folder.
+import json { Json }
+import settings
+import ./policy { Service }
+import ./rows { System }
+
+type ShellLine = Text where not it.is_blank(), "can't be blank"
+
+pub data Exports { billing: ShellLine, access: ShellLine, delivery: ShellLine }
+
+pub data Desk is Json { grace_days: u32, plans: Map<Text, List<Service>>, exports: Exports }
+
+pub fn load(folder: Path) -> Desk { settings.json_file<Desk>("{folder}/desk.json") }
+
+pub fn Exports.command(self, system: System) -> Str {
+  match system {
+    :billing => @billing
+    :access => @access
+    :delivery => @delivery
+  }
+}

@@ -1,0 +1,56 @@
+// One run: compare the exports, and report what was found.
+import io
+import tasks
+import ./commands { Job, Producer }
+import ./desk { Desk }
+import ./findings { Finding }
+import ./policy { Policy }
+import ./report
+import ./rows { Day, System }
+import ./spool { Spool }
+import ./walk
+
+pub data Run { desk: Desk, folder: Path, today: Day, timeout: Duration }
+
+fn Run.job(self, name: Str, shell_line: Str) -> Job {
+  Job { name, shell_line, folder: @folder, timeout: @timeout }
+}
+
+// Runs the three exports together. The first thing to go wrong stops them all, and the findings
+// are dropped.
+pub fn Run.compare(self) -> Spool {
+  rules = Policy { today: @today, grace_days: @desk.grace_days, plans: @desk.plans }
+  var found = Spool.create(@folder)
+  producers = System.all.map(system => {
+    Producer.new(@job("{system} export", @desk.exports.command(system)))
+  })
+
+  _ = tasks.all(
+    () => walk.each_subscriber(
+      system => producers[Int(system)].next_chunk(),
+      subscriber => for finding in take findings.of(subscriber, rules) { found.add(finding) },
+    ),
+    () => tasks.map(producers, producer => producer.run()),
+  )
+
+  found
+}
+
+// Prints the findings that `belongs` picks, and returns how many there were.
+fn print_section(found: Spool, title: Str, belongs: fn(Finding) -> Bool) -> Int {
+  var count = 0
+  io.with_stdout(add => found.each(finding => {
+    if not belongs(finding) { return }
+    if count == 0 { add("{title}:\n") }
+    add("  {report.describe(finding)}\n")
+    count += 1
+  }))
+
+  count
+}
+
+// Returns how many cases need a person.
+pub fn Run.print_report(self, found: Spool) -> Int {
+  _ = print_section(found, "Corrections", finding => finding is :correction(_))
+  print_section(found, "For a person", finding => finding is not :correction(_))
+}

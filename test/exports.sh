@@ -1,0 +1,41 @@
+#!/bin/sh
+# Runs real export commands.
+set -eu
+. "$(dirname "$0")/helpers.sh"
+
+# Each export waits for the next one to start, so they only finish if they run together.
+new_desk
+for pair in billing:access access:delivery delivery:billing; do
+  name=${pair%:*}
+  set_command "cat $name.csv" "$name" \
+    "touch $name.started; until [ -e ${pair#*:}.started ]; do sleep 0.05; done; cat $name.csv"
+done
+expect_exit 1 --timeout 30s
+expect_text out '1002 access: start'
+
+# An export is killed after its closing count.
+new_desk
+set_command 'cat access.csv' access 'cat access.csv; echo out of memory >&2; kill -9 $$'
+expect_exit 3
+expect_text err 'out of memory'
+expect_text err 'the access export failed: it ended with status 137'
+
+# A failed export stops one that hangs, along with the processes that it started.
+new_desk
+set_command 'cat billing.csv' billing 'sleep 60 & echo $! > pid; wait'
+set_command 'cat delivery.csv' delivery 'until [ -s pid ]; do sleep 0.05; done; exit 7'
+expect_exit 3 --timeout 30s
+expect_text err 'the delivery export failed: it ended with status 7'
+expect_ended desk/pid
+
+# A process that's left behind might have had more to say.
+new_desk
+set_command 'cat billing.csv' billing 'cat billing.csv; sleep 60 & echo $! > pid'
+expect_exit 3
+expect_ended desk/pid
+
+# An export that never ends is stopped as soon as it goes out of order.
+new_desk
+set_command 'cat access.csv' access 'head -4 access.csv; yes 1,daily,2026-01-01,2027-12-31'
+expect_exit 3 --timeout 30s
+expect_text err 'the access export, line 5: subscriber 1 comes after 1005'

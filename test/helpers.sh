@@ -1,0 +1,36 @@
+# Shared by the scripts in this folder, each of which starts in an empty folder.
+example=$(dirname "$0")/../example
+
+fail() { echo "$*"; exit 1; }
+
+# Makes desk/ a new copy of the example.
+new_desk() {
+  rm -rf desk
+  mkdir desk
+  cp "$example"/desk.json "$example"/*.csv desk
+}
+
+# Replaces one of the example's commands with a script: set_command OLD_COMMAND NAME SCRIPT
+set_command() {
+  printf '%s\n' "$3" > "desk/$2.sh"
+  sed -i "s|\"$1\"|\"exec sh $2.sh\"|" desk/desk.json
+}
+
+# Runs the program with these options, keeps what it prints in out and err, and checks its exit code.
+expect_exit() {
+  expected_code=$1
+  shift
+  code=0
+  "$PROGRAM" desk --date 2027-01-07 "$@" > out 2> err || code=$?
+  [ "$code" = "$expected_code" ] || fail "expected exit code $expected_code, got $code: $(cat err)"
+}
+
+expect_text() {
+  grep -qF -- "$2" "$1" || fail "expected '$2' in $1, but got: $(cat "$1")"
+}
+
+# Checks that the process whose id is in this file has ended.
+expect_ended() {
+  [ -s "$1" ] || fail "$1 wasn't written"
+  if kill -0 "$(cat "$1")" 2> /dev/null; then fail "the process in $1 is still running"; fi
+}
