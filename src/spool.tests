@@ -29,3 +29,10 @@ test "findings read back in order, again and again, whether or not they reached 
     expect seen == added
   }
 }
+
+test "any finding reads back as it was" (added: List<Finding>) {
+  var spool = Spool.create("."), seen = List<Finding>()
+  for finding in added { spool.add(finding) }
+  spool.each(finding => seen.push(finding))
+  expect seen == added
+}
