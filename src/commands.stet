@@ -1,6 +1,7 @@
 // Runs the desk's shell commands, and connects them to this program with pipes.
 import exec
 import net
+import tasks
 
 // `name` says which command it was, as in "billing export".
 pub data CommandFailed { name: Text, reason: Text }
@@ -13,8 +14,19 @@ pub data Job { name: Text, shell_line: Text, folder: Path, timeout: Duration }
 
 fn Job.failure(self, reason: Str) -> CommandFailed { CommandFailed { name: @name, reason } }
 
+fn Job.make_pipe(self) -> (net.Conn, net.Conn) {
+  match take Exec.pipe() {
+    :ok(read_end, write_end) => (read_end, write_end)
+    :failed(cause) => fail @failure("couldn't make a pipe: {cause}")
+  }
+}
+
+fn Job.read_pipe(self, read_end: net.Conn) -> List<u8>? {
+  read_end.next() catch e { fail @failure("couldn't read its pipe: {e}") }
+}
+
 // Runs the command to its end. It has a process tree of its own, so nothing that it starts can
-// outlive it.
+// outlive it. An `output` of :pipe is passed on to standard error, to keep it out of the report.
 fn Job.run(self, input: exec.Stdio, output: exec.Stdio) {
   options = exec.Start {
     input,
@@ -25,7 +37,10 @@ fn Job.run(self, input: exec.Stdio, output: exec.Stdio) {
     input_permit: exec.any_input(),
   }
 
-  ended = exec.run(exec.any_program("/bin/sh", ["-c", @shell_line]), options, @timeout) catch e {
+  command = exec.any_program("/bin/sh", ["-c", @shell_line])
+  ended = exec.run_streaming(command, options, @timeout, chunk => {
+    _ = Stderr.write(chunk)
+  }) catch e {
     fail @failure("{e.reason}")
   }
 
@@ -37,10 +52,8 @@ fn Job.run(self, input: exec.Stdio, output: exec.Stdio) {
 pub type Producer { job: Job, read_end: net.Conn, write_end: net.Conn }
 
 pub fn Producer.new(take job: Job) -> Producer {
-  match take Exec.pipe() {
-    :ok(read_end, write_end) => Producer { job, read_end, write_end }
-    :failed(cause) => fail job.failure("couldn't make a pipe: {cause}")
-  }
+  (read_end, write_end) = job.make_pipe()
+  Producer { job, read_end, write_end }
 }
 
 // Call this in one task and `next_chunk` in another. The write end stays open here until the
@@ -50,6 +63,21 @@ pub fn Producer.run(self) {
   Net.close(@write_end)
 }
 
-pub fn Producer.next_chunk(self) -> List<u8>? {
-  @read_end.next() catch e { fail @job.failure("couldn't read its output: {e}") }
+pub fn Producer.next_chunk(self) -> List<u8>? { @job.read_pipe(@read_end) }
+
+// Runs the command, and pipes it what `fill` writes. It has to read all of that, and succeed.
+pub fn Job.feed<E>(self, fill: fn(fn([u8]) fails CommandFailed) fails E | CommandFailed) {
+  (read_end, write_end) = @make_pipe()
+  _ = tasks.all(
+    () => {
+      fill(bytes => write_end.add(bytes) catch e { fail @failure("couldn't write to it: {e}") })
+      Net.close(write_end)
+    },
+    () => {
+      @run(:conn(read_end.id()), :pipe)
+
+      // A write that fits in the pipe succeeds even if nobody reads it, so look at what's left.
+      if @read_pipe(read_end) is not none { fail @failure("it didn't read all of its input") }
+    },
+  )
 }

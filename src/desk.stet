@@ -7,14 +7,28 @@ import ./rows { System }
 type ShellLine = Text where not it.is_blank(), "can't be blank"
 
 pub data Exports { billing: ShellLine, access: ShellLine, delivery: ShellLine }
+pub data Updates { access: ShellLine, delivery: ShellLine }
 
-pub data Desk is Json { grace_days: u32, plans: Map<Text, List<Service>>, exports: Exports }
+pub data Desk is Json {
+  grace_days: u32,
+  removal_limit: Size,
+  plans: Map<Text, List<Service>>,
+  exports: Exports,
+  updates: Updates,
+}
 
 pub fn load(folder: Path) -> Desk { settings.json_file<Desk>("{folder}/desk.json") }
 
 pub fn Exports.command(self, system: System) -> Str {
   match system {
     :billing => @billing
+    :access => @access
+    :delivery => @delivery
+  }
+}
+
+pub fn Updates.command(self, service: Service) -> Str {
+  match service {
     :access => @access
     :delivery => @delivery
   }

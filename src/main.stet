@@ -5,28 +5,34 @@ import system
 import time
 import zone
 import ./desk
+import ./policy { Service }
 import ./reconcile { Run }
+import ./updates { Batch }
 
 const program = "who-gets-the-paper"
 
 // Compares the billing, access and delivery exports, and corrects access and delivery.
 data Options {
   folder: cli.File,   // the folder that has desk.json
+  dry_run: Bool,      // list the corrections, but send none
   date: time.Date?,   // judge as of this day, instead of today
   timeout: Timeout?,  // stop any command that takes longer than this, such as 30m
 }
 
 Options is cli.Cli {
-  folder as "FOLDER", date as "--date DATE", timeout as "--timeout DURATION"
+  folder as "FOLDER"
+  date as "--date DATE"
+  timeout as "--timeout DURATION"
 }
 
 type Timeout = Duration where it > 0s, "must be more than 0s"
 
-table Outcome  | exit_code: u8 {
-  settled      | 0
-  needs_person | 1
-  not_started  | 2
-  nothing_sent | 3
+table Outcome   | exit_code: u8 {
+  settled       | 0
+  needs_person  | 1
+  not_started   | 2
+  nothing_sent  | 3
+  update_failed | 4
 }
 
 fn say(message: Str) { io.print_error("{program}: {message}") }
@@ -47,14 +53,35 @@ fn give_up(reason: Str) -> Outcome {
   :nothing_sent
 }
 
+// Returns whether every update succeeded. One system's trouble doesn't hold up the other's readers.
+fn send_all(run: Run, batch: Batch) -> Bool {
+  var all_sent = true
+  for service in Service.all {
+    count = run.update(service, batch) catch e {
+      say("{e}; {service} may have applied some, all or none of its corrections")
+      all_sent = false
+      continue
+    }
+
+    if count > 0 {
+      say("sent {count.with_noun("correction", "corrections")} to {service}")
+    }
+  }
+
+  all_sent
+}
+
 fn reconcile_folder(options: Options) -> Outcome {
   run = prepare(options) catch e {
     say("{e}")
     return :not_started
   }
 
-  found = run.compare() catch e { return give_up("{e}") }
-  cases = run.print_report(found) catch e { return give_up("{e}") }
+  batch = run.compare() catch e { return give_up("{e}") }
+
+  // The report comes first, so that no correction is made without a record of it.
+  cases = reconcile.print_report(batch) catch e { return give_up("{e}") }
+  if not options.dry_run and not send_all(run, batch) { return :update_failed }
   if cases > 0 { :needs_person } else { :settled }
 }
 

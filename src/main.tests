@@ -7,8 +7,10 @@ with scenarios
 const desk_json = `
   {
     "grace_days": 14,
+    "removal_limit": 2,
     "plans": {"digital": ["access"], "daily": ["access", "delivery"]},
-    "exports": {"billing": "billing", "access": "access", "delivery": "delivery"}
+    "exports": {"billing": "billing", "access": "access", "delivery": "delivery"},
+    "updates": {"access": "update-access", "delivery": "update-delivery"}
   }
   `
 
@@ -40,6 +42,10 @@ fn at_the_desk(scene: fn()) {
     set_export("billing", billing)
     set_export("access", access)
     set_export("delivery", delivery)
+    for line in ["update-access", "update-delivery"] {
+      set_command(line, Script { steps: [:read_to_end] })
+    }
+
     scene()
   })
 }
@@ -50,9 +56,59 @@ fn expect_nothing_sent(result: CommandResult, reason: Str) {
   expect Exec.calls.size == 3
 }
 
-test "the corrections are listed" {
+// Returns what was piped to this command, or none if it wasn't run.
+fn sent_to(line: Str) -> Text? {
+  Exec.stdin_of(try Exec.calls.find_where(words => words.has(line)))
+}
+
+test "removals up to the limit are sent along with the other corrections" {
   at_the_desk(() => {
-    expect run_command(arguments) == CommandResult { stdout: "Corrections:\n{starts}{stops}" }
+    expect run_command(arguments) == CommandResult {
+      stdout: "Corrections:\n{starts}{stops}",
+      stderr: "who-gets-the-paper: sent 2 corrections to access\n"
+        + "who-gets-the-paper: sent 2 corrections to delivery\n",
+    }
+
+    expect sent_to("update-access")
+      == "start,1,daily,2027-01-01,2027-02-14\nstop,2,daily,2026-01-01,2027-12-31\nEND,2\n"
+    expect sent_to("update-delivery")
+      == "start,1,daily,2027-01-01,2027-02-14,,\nstop,2,daily,2026-01-01,2027-12-31,,\nEND,2\n"
+  })
+}
+
+test "if both systems' removals together exceed the limit, only the other corrections are sent" {
+  at_the_desk(() => {
+    write_file("desk/desk.json", desk_json.replace(`limit": 2`, `limit": 1`))
+    result = run_command(arguments)
+    expect result.exit_code == 1
+    expect result.stdout
+      == "Corrections:\n{starts}Removals held for a person (2 found, limit 1):\n{stops}"
+    expect sent_to("update-access") == "start,1,daily,2027-01-01,2027-02-14\nEND,1\n"
+    expect sent_to("update-delivery") == "start,1,daily,2027-01-01,2027-02-14,,\nEND,1\n"
+  })
+}
+
+test "a dry run lists the corrections and sends none" {
+  at_the_desk(() => {
+    expect run_command("{arguments} --dry-run")
+      == CommandResult { stdout: "Corrections:\n{starts}{stops}" }
+    expect Exec.calls.size == 3
+  })
+}
+
+test "no update is run if there's nothing to correct" {
+  at_the_desk(() => {
+    expect run_command("desk --date 2030-01-01") == CommandResult {} and Exec.calls.size == 3
+  })
+}
+
+test "a failed update is reported, and the other system still gets its corrections" {
+  at_the_desk(() => {
+    (code, reason) = each((9, "it ended with status 9"), (0, "it didn't read all of its input"))
+    set_command("update-access", Script { code })
+    result = run_command(arguments)
+    expect result.exit_code == 4 and result.stderr.contains("the access update failed: {reason};")
+    expect result.stderr.ends_with("sent 2 corrections to delivery\n")
   })
 }
 

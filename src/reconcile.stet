@@ -1,13 +1,14 @@
-// One run: compare the exports, and report what was found.
+// One run: compare the exports, report what was found, and send the corrections.
 import io
 import tasks
 import ./commands { Job, Producer }
 import ./desk { Desk }
 import ./findings { Finding }
-import ./policy { Policy }
+import ./policy { Policy, Service }
 import ./report
 import ./rows { Day, System }
 import ./spool { Spool }
+import ./updates { Batch }
 import ./walk
 
 pub data Run { desk: Desk, folder: Path, today: Day, timeout: Duration }
@@ -18,7 +19,7 @@ fn Run.job(self, name: Str, shell_line: Str) -> Job {
 
 // Runs the three exports together. The first thing to go wrong stops them all, and the findings
 // are dropped.
-pub fn Run.compare(self) -> Spool {
+pub fn Run.compare(self) -> Batch {
   rules = Policy { today: @today, grace_days: @desk.grace_days, plans: @desk.plans }
   var found = Spool.create(@folder)
   producers = System.all.map(system => {
@@ -33,7 +34,7 @@ pub fn Run.compare(self) -> Spool {
     () => tasks.map(producers, producer => producer.run()),
   )
 
-  found
+  Batch { found, removal_limit: @desk.removal_limit }
 }
 
 // Prints the findings that `belongs` picks, and returns how many there were.
@@ -50,7 +51,20 @@ fn print_section(found: Spool, title: Str, belongs: fn(Finding) -> Bool) -> Int 
 }
 
 // Returns how many cases need a person.
-pub fn Run.print_report(self, found: Spool) -> Int {
-  _ = print_section(found, "Corrections", finding => finding is :correction(_))
-  print_section(found, "For a person", finding => finding is not :correction(_))
+pub fn print_report(batch: Batch) -> Int {
+  _ = print_section(batch.found, "Corrections", finding => batch.approve(finding) is not none)
+  cases = print_section(batch.found, "For a person", finding => finding is not :correction(_))
+  if not batch.exceeds_limit() { return cases }
+
+  title = "Removals held for a person ({batch.found.removals} found, limit {batch.removal_limit})"
+  held = print_section(batch.found, title, finding => {
+    finding is :correction(_) and batch.approve(finding) is none
+  })
+
+  cases + held
+}
+
+// Returns how many corrections were sent.
+pub fn Run.update(self, service: Service, batch: Batch) -> Int {
+  batch.send(service, @job("{service} update", @desk.updates.command(service)))
 }

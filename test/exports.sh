@@ -17,6 +17,7 @@ expect_text out '1002 access: start'
 new_desk
 set_command 'cat access.csv' access 'cat access.csv; echo out of memory >&2; kill -9 $$'
 expect_exit 3
+expect_nothing_sent
 expect_text err 'out of memory'
 expect_text err 'the access export failed: it ended with status 137'
 
@@ -25,6 +26,7 @@ new_desk
 set_command 'cat billing.csv' billing 'sleep 60 & echo $! > pid; wait'
 set_command 'cat delivery.csv' delivery 'until [ -s pid ]; do sleep 0.05; done; exit 7'
 expect_exit 3 --timeout 30s
+expect_nothing_sent
 expect_text err 'the delivery export failed: it ended with status 7'
 expect_ended desk/pid
 
@@ -32,10 +34,12 @@ expect_ended desk/pid
 new_desk
 set_command 'cat billing.csv' billing 'cat billing.csv; sleep 60 & echo $! > pid'
 expect_exit 3
+expect_nothing_sent
 expect_ended desk/pid
 
 # An export that never ends is stopped as soon as it goes out of order.
 new_desk
 set_command 'cat access.csv' access 'head -4 access.csv; yes 1,daily,2026-01-01,2027-12-31'
 expect_exit 3 --timeout 30s
+expect_nothing_sent
 expect_text err 'the access export, line 5: subscriber 1 comes after 1005'

@@ -34,3 +34,7 @@ expect_ended() {
   [ -s "$1" ] || fail "$1 wasn't written"
   if kill -0 "$(cat "$1")" 2> /dev/null; then fail "the process in $1 is still running"; fi
 }
+
+expect_nothing_sent() {
+  if [ -e desk/access.sent ] || [ -e desk/delivery.sent ]; then fail "an update was run"; fi
+}

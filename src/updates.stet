@@ -1,0 +1,48 @@
+// Sends a system its corrections, apart from removals when those exceed the desk's limit.
+import csv
+import ./commands { Job }
+import ./findings { Correction, Finding }
+import ./policy { Service }
+import ./spool { Spool }
+
+// All that a run found, and the limit that applies to it.
+pub data Batch { found: Spool, removal_limit: Size }
+
+pub fn Batch.exceeds_limit(self) -> Bool { @found.removals > @removal_limit }
+
+// Returns the correction that may be sent for this finding, or none if it needs a person.
+pub fn Batch.approve(self, finding: Finding) -> Correction? {
+  :correction(correction) = finding else return none
+  if correction.action == :stop and @exceeds_limit() { none } else { correction }
+}
+
+fn Batch.each_approved<E>(self, service: Service, visit: fn(Correction) fails E) {
+  @found.each(finding => {
+    if @approve(finding) is some(correction) and correction.compared.service == service {
+      visit(correction)
+    }
+  })
+}
+
+fn format_line(correction: Correction) -> Text {
+  var line = "{correction.action},"
+  csv.add_exact_row(edit line, correction.row.cells(correction.compared.service.system), ',', :lf)
+  line
+}
+
+// Returns how many corrections were sent. The command isn't run if there are none.
+pub fn Batch.send(self, service: Service, job: Job) -> Int {
+  var count = 0
+  @each_approved(service, _ => count += 1)
+  if count == 0 { return 0 }
+
+  job.feed(write => {
+    // A short write to a pipe is atomic, so writing a line at a time never leaves half of one.
+    @each_approved(service, correction => write(format_line(correction)))
+
+    // This lets the command tell a whole batch from one that was cut short.
+    write("END,{count}\n")
+  })
+
+  count
+}

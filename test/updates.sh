@@ -1,0 +1,49 @@
+#!/bin/sh
+# Pipes corrections to real update commands.
+set -eu
+. "$(dirname "$0")/helpers.sh"
+
+new_desk
+expect_exit 1
+diff - desk/access.sent <<END_OF_TEXT
+start,1002,digital,2027-01-01,2027-02-14
+stop,1004,digital,2026-01-01,2027-12-31
+END,2
+END_OF_TEXT
+diff - desk/delivery.sent <<END_OF_TEXT
+change,1001,daily,2026-07-01,2027-07-14,,
+END,1
+END_OF_TEXT
+
+# Nothing is sent if the report can't be written.
+new_desk
+code=0
+"$PROGRAM" desk --date 2027-01-07 > /dev/full 2> err || code=$?
+[ "$code" = 3 ] || fail "expected exit code 3 for a lost report, got $code: $(cat err)"
+expect_nothing_sent
+
+# An update ignores corrections that fit in the pipe.
+new_desk
+set_command 'cat > access.sent' update 'sleep 0.2'
+expect_exit 4
+expect_text err "the access update failed: it didn't read all of its input"
+
+# The remaining cases have more corrections than a pipe holds.
+new_desk
+set_command 'cat billing.csv' billing \
+  'seq -f %.0f,digital,2027-01-01,2027-01-31,,,active 2001 22000; echo END,20000'
+
+# An update prints as much as it reads, and that stays out of the report.
+set_command 'cat > access.sent' update 'cat'
+expect_exit 0 --timeout 60s
+expect_text err END,20004
+if grep -q END out; then fail "an update's output is in the report"; fi
+
+# An update quits partway, and one stops reading.
+echo 'head -1' > desk/update.sh
+expect_exit 4 --timeout 60s
+expect_text err "the access update failed: it didn't read all of its input"
+echo 'echo $$ > pid; exec sleep 60' > desk/update.sh
+expect_exit 4 --timeout 5s
+expect_text err 'the access update failed: it timed out'
+expect_ended desk/pid
