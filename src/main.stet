@@ -77,6 +77,12 @@ fn reconcile_folder(options: Options) -> Outcome {
     return :not_started
   }
 
+  // Two runs at once would both see the same drift, and both correct it.
+  _lock = (if options.dry_run { none } else { io.lock("{run.folder}/", 0s) }) catch e {
+    say(if e.reason is :busy { "another run is using {options.folder}" } else { "{e}" })
+    return :not_started
+  }
+
   batch = run.compare() catch e { return give_up("{e}") }
 
   // The report comes first, so that no correction is made without a record of it.

@@ -1,6 +1,6 @@
 // These tests run the real main on a simulated machine. The scripts in test/ use real processes.
 import exec { Script }
-import server/scenarios { CommandResult, run_command, write_file }
+import server/scenarios { CommandResult, run_command, start_command, wait, write_file }
 
 with scenarios
 
@@ -158,5 +158,18 @@ test "bad settings start no command" {
     )
     write_file("desk/desk.json", desk_json.replace(from, to))
     expect run_command(arguments).exit_code == 2 and Exec.calls.is_empty()
+  })
+}
+
+test "while one run is sending, another is refused unless it's a dry run" {
+  at_the_desk(() => {
+    set_command("update-delivery", Script { steps: [:read_to_end, :sleep(10m)] })
+    first = start_command(arguments)
+    wait(1m)
+    expect run_command(arguments)
+      == CommandResult { exit_code: 2, stderr: "who-gets-the-paper: another run is using desk\n" }
+    expect run_command("{arguments} --dry-run").exit_code == 0
+    expect first.wait_for_exit(1h) == 0
+    expect Exec.calls.count(words => words.has("update-access")) == 1
   })
 }
