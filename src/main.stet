@@ -1,7 +1,9 @@
 // who-gets-the-paper FOLDER [OPTIONS]
 import cli
 import io
+import sockets
 import system
+import tasks
 import time
 import zone
 import ./desk
@@ -49,7 +51,7 @@ fn prepare(options: Options) -> Run {
 }
 
 fn give_up(reason: Str) -> Outcome {
-  say("{reason}; no corrections were sent")
+  say("{if tasks.is_canceled() { "interrupted" } else { reason }}; no corrections were sent")
   :nothing_sent
 }
 
@@ -57,6 +59,12 @@ fn give_up(reason: Str) -> Outcome {
 fn send_all(run: Run, batch: Batch) -> Bool {
   var all_sent = true
   for service in Service.all {
+    if tasks.is_canceled() {
+      say("interrupted; no corrections were sent to {service}")
+      all_sent = false
+      continue
+    }
+
     count = run.update(service, batch) catch e {
       say("{e}; {service} may have applied some, all or none of its corrections")
       all_sent = false
@@ -93,5 +101,10 @@ fn reconcile_folder(options: Options) -> Outcome {
 
 fn main() -> u8 {
   options = cli.read<Options>(program) catch e { return cli.report(e) }
-  reconcile_folder(options).exit_code
+
+  // A signal cancels the work, which then stops its commands and says how far it got.
+  (outcome, received) =
+    sockets.until_signal([:int, :term, :hup], 15s, () => reconcile_folder(options))
+  if received is some(signal) { Signals.exit_with_signal(signal) }
+  outcome.exit_code
 }

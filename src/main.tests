@@ -173,3 +173,32 @@ test "while one run is sending, another is refused unless it's a dry run" {
     expect Exec.calls.count(words => words.has("update-access")) == 1
   })
 }
+
+test "a signal during the exports stops them, and nothing is sent" {
+  at_the_desk(() => {
+    set_command("access", Script { steps: [:stdout(access), :sleep(1h)] })
+    process = start_command(arguments)
+    wait(1m)
+    process.signal(:int)
+    expect process.wait_for_exit(1m) == 130
+    expect process.stderr() == "who-gets-the-paper: interrupted; no corrections were sent\n"
+    expect Exec.calls.size == 3 and Exec.signals.has(:term)
+  })
+}
+
+test "whatever fails, an update gets only right corrections, and a closing count only after all of them" {
+  at_the_desk(() => {
+    // Reader 2 has paid here, but a billing export that was cut short would leave them out.
+    set_export("billing", billing.replace("2026-11-30", "2027-11-30"))
+    result = simulate(() => run_command(arguments))
+    for (line, whole) in [
+      ("update-access", "start,1,daily,2027-01-01,2027-02-14\nEND,1\n"),
+      ("update-delivery", "start,1,daily,2027-01-01,2027-02-14,,\nEND,1\n"),
+    ] {
+      sent = sent_to(line)
+      expect whole.starts_with(sent else "")
+      if result.exit_code == 0 { expect sent == whole }
+      if result.exit_code is 2 | 3 { expect sent is none }
+    }
+  })
+}
