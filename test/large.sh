@@ -1,0 +1,20 @@
+#!/bin/sh
+# Reconciles long exports in which everyone needs two corrections: odd numbers have paid and get
+# nothing, and even numbers get everything without an account.
+set -eu
+. "$(dirname "$0")/helpers.sh"
+
+subscribers=${SUBSCRIBERS:-1000000}
+half=$((subscribers / 2))
+row=%.0f,daily,2027-01-01
+
+new_desk
+set_command 'cat billing.csv' billing "seq -f $row,2027-01-31,,,active 1 2 $subscribers; echo END,$half"
+set_command 'cat access.csv' access "seq -f $row,2027-01-31 2 2 $subscribers; echo END,$half"
+set_command 'cat delivery.csv' delivery "seq -f $row,2027-01-31,, 2 2 $subscribers; echo END,$half"
+expect_exit 1
+
+grep -qx "Removals held for a person ($subscribers found, limit 25):" out
+[ "$(wc -l < out)" -eq $((2 * subscribers + 2)) ]
+{ seq -f "start,$row,2027-02-14" 1 2 "$subscribers"; echo "END,$half"; } | cmp - desk/access.sent
+{ seq -f "start,$row,2027-02-14,," 1 2 "$subscribers"; echo "END,$half"; } | cmp - desk/delivery.sent
