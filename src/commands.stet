@@ -28,6 +28,10 @@ fn Job.read_pipe(self, read_end: net.Conn) -> List<u8>? {
 // Runs the command to its end. It has a process tree of its own, so nothing that it starts can
 // outlive it. An `output` of :pipe is passed on to standard error, to keep it out of the report.
 fn Job.run(self, input: exec.Stdio, output: exec.Stdio) {
+  claim if succeeds {
+    last exec.run_streaming returned run and run.status is :exited(0)
+  }
+
   options = exec.Start {
     input,
     output,
@@ -59,6 +63,8 @@ pub fn Producer.new(take job: Job) -> Producer {
 // Call this in one task and `next_chunk` in another. The write end stays open here until the
 // command has succeeded, so the output of one that fails never seems to have ended.
 pub fn Producer.run(self) {
+  claim if succeeds { Job.run returned _ }
+
   @job.run(:discard, :conn(@write_end.id()))
   Net.close(@write_end)
 }

@@ -17,6 +17,14 @@ fn only_row(entry: Entry) -> Row? {
 }
 
 pub fn of(subscriber: Subscriber, rules: Policy) -> List<Finding> {
+  // Every conflict goes to a person, and its subscriber gets no correction.
+  claim every system: System {
+    if subscriber.entry(system) is :conflicting(first, second) {
+      result.has(:conflict(system, first, second))
+        and result.all(finding => finding is not :correction(_))
+    }
+  }
+
   var found = List<Finding>()
   for system in System.all {
     if subscriber.entry(system) is :conflicting(first, second) {

@@ -6,10 +6,14 @@ import system
 import tasks
 import time
 import zone
+import ./commands { Job }
 import ./desk
 import ./policy { Service }
 import ./reconcile { Run }
 import ./updates { Batch }
+
+// No update is run until the exports have been compared to their ends, and the report is written.
+claim before Job.feed(_, _) { Run.compare returned _ and reconcile.print_report returned _ }
 
 const program = "who-gets-the-paper"
 
@@ -80,6 +84,8 @@ fn send_all(run: Run, batch: Batch) -> Bool {
 }
 
 fn reconcile_folder(options: Options) -> Outcome {
+  claim if options.dry_run { Job.feed never called }
+
   run = prepare(options) catch e {
     say("{e}")
     return :not_started

@@ -20,6 +20,9 @@ fn Run.job(self, name: Str, shell_line: Str) -> Job {
 // Runs the three exports together. The first thing to go wrong stops them all, and the findings
 // are dropped.
 pub fn Run.compare(self) -> Batch {
+  claim if succeeds { walk.each_subscriber returned _ }
+  claim if succeeds { Producer.run never failed }
+
   rules = Policy { today: @today, grace_days: @desk.grace_days, plans: @desk.plans }
   var found = Spool.create(@folder)
   producers = System.all.map(system => {

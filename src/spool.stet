@@ -3,7 +3,7 @@
 import file_changes
 import io
 import json { Json }
-import ./findings { Finding }
+import ./findings { Correction, Finding }
 
 const write_size = 1 << 16
 
@@ -14,6 +14,9 @@ pub unique type Spool { pub readonly removals: Size = 0, file: io.File, unwritte
 pub fn Spool.create(folder: Path) -> Spool { Spool { file: file_changes.create_unnamed(folder) } }
 
 pub fn Spool.add(edit self, take finding: Finding) {
+  spec is_stop = (old finding) is :correction(Correction { action: :stop, .. })
+  claim @removals == old @removals + if is_stop { 1 } else { 0 }
+
   if finding is :correction(correction) and correction.action == :stop { @removals += 1 }
   @unwritten.add(json.encode(Record { finding }))
   @unwritten.push('\n')

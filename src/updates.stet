@@ -32,6 +32,13 @@ fn format_line(correction: Correction) -> Text {
 
 // Returns how many corrections were sent. The command isn't run if there are none.
 pub fn Batch.send(self, service: Service, job: Job) -> Int {
+  claim before format_line(correction) { correction.compared.service == service }
+
+  // If removals exceed the desk's limit, none of them is sent.
+  claim before format_line(correction) {
+    correction.action != :stop or @found.removals <= @removal_limit
+  }
+
   var count = 0
   @each_approved(service, _ => count += 1)
   if count == 0 { return 0 }

@@ -59,6 +59,8 @@ fn lower(a: u64?, b: u64?) -> u64? {
 // Visits each subscriber once, in order. `source` returns the next chunk of a system's export.
 // An export may still turn out to be bad after a visit, so act on nothing until this has returned.
 pub fn each_subscriber<E>(source: fn(System) -> List<u8>? fails E, visit: fn(Subscriber) fails E) {
+  claim if succeeds { Export.next_row never failed }
+
   var billing = Cursor.start(:billing, source)
   var access = Cursor.start(:access, source)
   var delivery = Cursor.start(:delivery, source)
