@@ -90,9 +90,10 @@ pub fn Export.new(system: System) -> Export {
 
 // Returns the next row, or none at a clean end. `source` returns the export's next chunk of bytes.
 pub fn Export.next_row<E>(edit self, source: fn() -> List<u8>? fails E) -> Row? {
+  claim @progress.latest >= old @progress.latest
   claim if succeeds {
     match result {
-      some(row) => old @progress.latest <= row.subscriber and row.subscriber == @progress.latest
+      some(row) => row.subscriber == @progress.latest
       none => @progress.closing_count == @progress.rows
     }
   }

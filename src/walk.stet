@@ -32,6 +32,15 @@ fn Entry.plus(take self, take row: Row) -> Entry {
 
 // An export and its next row, which is none once it has ended cleanly.
 type Cursor { export: Export, next: Row? }
+  claim if @next is none { @export.progress.closing_count == @export.progress.rows }
+  claim if @next is some(row) { row.subscriber <= @export.progress.latest }
+
+spec fn Cursor.is_closed(self) -> Bool { @export.progress.closing_count == @export.progress.rows }
+
+// Whether the export can have no more rows for this subscriber, unless it goes out of order.
+spec fn Cursor.is_past(self, number: u64) -> Bool {
+  if @next is some(row) { row.subscriber > number } else { @is_closed() }
+}
 
 fn Cursor.start<E>(system: System, source: fn(System) -> List<u8>? fails E) -> Cursor {
   var export = Export.new(system)
@@ -42,6 +51,10 @@ fn Cursor.start<E>(system: System, source: fn(System) -> List<u8>? fails E) -> C
 // Moves past all of this subscriber's rows. They're only absent if the export has reached a higher
 // number or its end.
 fn Cursor.take_entry<E>(edit self, number: u64, source: fn(System) -> List<u8>? fails E) -> Entry {
+  proved require if @next is some(row) { number <= row.subscriber }
+  claim if succeeds { @is_past(number) }
+  claim if succeeds { (result is :absent) == (old self).is_past(number) }
+
   system = @export.system
   var entry = Entry.absent
   while @next?.subscriber == number {
@@ -56,23 +69,42 @@ fn lower(a: u64?, b: u64?) -> u64? {
   if a is some(x) and b is some(y) { min(x, y) } else { a else b }
 }
 
+type Walk { billing: Cursor, access: Cursor, delivery: Cursor }
+
+fn Walk.next<E>(edit self, source: fn(System) -> List<u8>? fails E) -> Subscriber? {
+  // Nobody is judged until every export has moved past them.
+  claim if succeeds and result is some(Subscriber { number, .. }) {
+    @billing.is_past(number) and @access.is_past(number) and @delivery.is_past(number)
+  }
+
+  // The walk only ends once every export has given the right closing count.
+  claim if succeeds and result is none {
+    @billing.is_closed() and @access.is_closed() and @delivery.is_closed()
+  }
+
+  number = try lower(
+    @billing.next?.subscriber,
+    lower(@access.next?.subscriber, @delivery.next?.subscriber),
+  )
+  Subscriber {
+    number,
+    billing: @billing.take_entry(number, source),
+    access: @access.take_entry(number, source),
+    delivery: @delivery.take_entry(number, source),
+  }
+}
+
 // Visits each subscriber once, in order. `source` returns the next chunk of a system's export.
 // An export may still turn out to be bad after a visit, so act on nothing until this has returned.
 pub fn each_subscriber<E>(source: fn(System) -> List<u8>? fails E, visit: fn(Subscriber) fails E) {
   claim if succeeds { Export.next_row never failed }
+  claim if succeeds { last Walk.next returned none }
 
-  var billing = Cursor.start(:billing, source)
-  var access = Cursor.start(:access, source)
-  var delivery = Cursor.start(:delivery, source)
-  loop {
-    lowest =
-      lower(billing.next?.subscriber, lower(access.next?.subscriber, delivery.next?.subscriber))
-    number = lowest else break
-    visit(Subscriber {
-      number,
-      billing: billing.take_entry(number, source),
-      access: access.take_entry(number, source),
-      delivery: delivery.take_entry(number, source),
-    })
+  var walk = Walk {
+    billing: Cursor.start(:billing, source),
+    access: Cursor.start(:access, source),
+    delivery: Cursor.start(:delivery, source),
   }
+
+  while walk.next(source) is some(subscriber) { visit(subscriber) }
 }
