@@ -1,7 +1,6 @@
 // Reads one export a row at a time, and checks that it's in order and complete.
 import csv
 import streams
-import system as os
 import ./rows { Row, System }
 
 pub type Flaw =
@@ -85,7 +84,11 @@ pub unique type Export {
 }
 
 pub fn Export.new(system: System) -> Export {
-  Export { system, lines: streams.LineReader.new(os.no_limit), table: csv.line_reader(',') }
+  table = csv.line_reader(',')
+
+  // Giving up at the CSV reader's own limit keeps an export with no line feeds from being loaded
+  // whole.
+  Export { system, lines: streams.LineReader.new_fail_fast(table.max_row_bytes), table }
 }
 
 // Returns the next row, or none at a clean end. `source` returns the export's next chunk of bytes.
@@ -111,7 +114,10 @@ pub fn Export.next_row<E>(edit self, source: fn() -> List<u8>? fails E) -> Row? 
 
 fn Export.next_line<E>(edit self, source: fn() -> List<u8>? fails E) -> Line {
   loop {
-    has_line = @lines.next(source) catch streams.LineTooLong(_) { panic("lines have no limit") }
+    has_line = @lines.next(source) catch streams.LineTooLong(long) {
+      fail BadExport { system: @system, line: long.number, flaw: :not_csv(:row_too_long) }
+    }
+
     if not has_line { return :end_of_input }
     match @table.add_line(@lines.line_with_ending()) {
       :row => return parse_line(@system, @table.row)

@@ -39,3 +39,12 @@ test "an export that's cut short at any byte is refused" {
   expect read_all(whole).size == 11
   for size in 0..whole.size { expect read_all(whole.bytes[..size]) fails BadExport { .. } }
 }
+
+test "a line that never ends is refused" {
+  var export = Export.new(:access)
+  expect export.next_row(() => List.filled(1 << 16, u8('1'))) fails BadExport {
+    line: 1,
+    flaw: :not_csv(:row_too_long),
+    ..,
+  }
+}
