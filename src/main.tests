@@ -202,3 +202,22 @@ test "whatever fails, an update gets only right corrections, and a closing count
     }
   })
 }
+
+test "cases for a person are listed even if an update fails, and they get no correction" {
+  at_the_desk(() => {
+    set_export("access", "2,daily,2026-01-01,2027-12-31\n2,digital,2026-01-01,2027-12-31\nEND,2\n")
+    set_export("delivery", "1,staff,2026-01-01,2027-12-31,,\n" + delivery.replace("END,1", "END,2"))
+    set_command("update-access", Script { steps: [:read_to_end], code: 1 })
+    result = run_command(arguments)
+    expect result.exit_code == 4
+    expect result.stdout.lines()[2..] == [
+      "For a person:",
+      "  1 delivery: the desk has no plan called staff (billing has daily 2027-01-01 to "
+        + "2027-01-31; delivery has staff 2026-01-01 to 2027-12-31)",
+      "  2 access: conflicting duplicates (daily 2026-01-01 to 2027-12-31; "
+        + "digital 2026-01-01 to 2027-12-31)",
+    ]
+    expect sent_to("update-access") == "start,1,daily,2027-01-01,2027-02-14\nEND,1\n"
+    expect sent_to("update-delivery") is none
+  })
+}

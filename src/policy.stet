@@ -79,6 +79,9 @@ pub fn Policy.decide(self, service: Service, billed: Row?, current: Row?) -> Ver
       or (service == :delivery and is_held_on(@today, billed))
   }
 
+  // Nor is a service left running if it isn't owed.
+  claim if result is :leave and runs_on(@today, current) { @owes(service, billed) }
+
   // No correction sends a paper on a day that either system has on hold.
   claim if service == :delivery and result is :correct(:start | :change, row) {
     every day: Day {

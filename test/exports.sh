@@ -43,3 +43,12 @@ set_command 'cat access.csv' access 'head -4 access.csv; yes 1,daily,2026-01-01,
 expect_exit 3 --timeout 30s
 expect_nothing_sent
 expect_text err 'the access export, line 5: subscriber 1 comes after 1005'
+
+# Today is the local date. These zones are 26 hours apart, so unpaid access that still needs
+# stopping in the first has already run out in the second.
+new_desk
+last_day=$(TZ=AAA+12 date -d '+10 min' +%F)
+set_command 'cat access.csv' access "echo 1,daily,2000-01-01,$last_day; echo END,1"
+stops_in() { TZ=$1 "$PROGRAM" desk --dry-run | grep -c '^  1 access: stop'; }
+[ "$(stops_in AAA+12)" = 1 ] || fail "access that's running today wasn't stopped"
+[ "$(stops_in BBB-14)" = 0 ] || fail "access that ran out yesterday was stopped"
