@@ -21,3 +21,36 @@ SPEC.md leaves these open. Each is followed by what the program does today.
 5. A subscriber with conflicting duplicates goes to a person, and gets no correction.
 6. If removals exceed the desk's limit, none of them is sent.
 7. A correction is only sent when it's needed, so once it's applied, it isn't sent again.
+
+## Other rules
+What's owed:
+- A reader is owed their plan's services from billing's first day through its last day, and for
+  `grace_days` more unless they've canceled.
+- `start` is for a service that's owed and isn't running today. It runs through the last day owed.
+- `change` is for a running service that has the wrong plan, ends before billing's last day or lacks
+  billing's hold. It keeps the first day, and never brings the last day forward.
+- `stop` is for a service that's running today and isn't owed. A row that starts later, or that only
+  ends too late, is left until that's so.
+- A term that begins in the future is started by the first run on or after its first day.
+- A hold pauses only delivery, and its past days are ignored. Delivery that isn't running isn't
+  started during a hold.
+
+What goes to a person:
+- Any two different rows for one subscriber in one export conflict, even consecutive terms. The
+  report shows the first two. Identical rows count as one, except in the closing count.
+- A plan that desk.json doesn't list, unless its row has run out. So a staff pass is never stopped.
+- A service that's running before billing's term begins.
+- A hold in delivery that billing lacks or dates differently, if the reader is owed delivery.
+- A conflict holds back both services' corrections. The other cases hold back only their own.
+
+Commands:
+- A row that can't be read, or is over 1 MiB, makes its export bad. Blank lines are skipped, and a
+  cell can't have a line break.
+- Subscriber numbers are whole numbers, so 007 is 7, and is sent as 7.
+- The first bad export stops the others, and then no report is printed.
+- Access is updated first, and then delivery, even if access failed. An update with no corrections
+  isn't run. What an update prints goes to standard error.
+- A command fails if it asks for the terminal, or leaves a process running for over a second.
+- SIGINT, SIGTERM and SIGHUP stop the commands and all that they started, by SIGTERM and then SIGKILL.
+  An update may be killed at once, so that it can't act on part of a batch.
+- A dry run takes no lock, so it can run beside a real one.
