@@ -70,9 +70,10 @@ For a run:
 - Each stop that's recorded is counted, and if the count exceeds the limit, no line is made for one.
 
 ## What's only tested
-Reading and writing CSV, storing the findings, the report's contents, the lock, and all that concerns
-processes: pipes, waiting for exit codes, timeouts and signals. These run against simulated faults in
-src/main.tests, and against real processes in test/.
+Reading and writing CSV, handing each subscriber's rows to the rules, carrying the findings on to the
+report and the updates, the lock, and all that concerns processes: pipes, waiting for exit codes,
+timeouts and signals. These run against simulated faults in src/main.tests, and against real
+processes in test/.
 
 Measured by hand, it uses under 4 MB of memory at each of these sizes. Ten million subscribers who
 agree take about 6 seconds. A million who each need two corrections take about 8, and 600 MB of
