@@ -34,14 +34,19 @@ fn Policy.remaining_hold(self, row: Row) -> Span? {
   if hold.last < @today { none } else { Span { first: max(hold.first, @today), last: hold.last } }
 }
 
+// Whether the reader has paid for this day, or is in the grace period on it, whatever their plan.
+spec fn Policy.covers(self, day: Day, billed: Row?) -> Bool {
+  account = billed else return false
+  days_late = day - account.term.last
+  account.term.first <= day
+    and (days_late <= 0 or (days_late <= @grace_days and not account.is_canceled))
+}
+
 // Whether the reader has paid for this service today, or is in the grace period for it.
 pub spec fn Policy.owes(self, service: Service, billed: Row?) -> Bool {
   account = billed else return false
   included = @plans.get(account.plan) else return false
-  days_late = @today - account.term.last
-  included.has(service)
-    and account.term.first <= @today
-    and (days_late <= 0 or (days_late <= @grace_days and not account.is_canceled))
+  included.has(service) and @covers(@today, account)
 }
 
 spec fn runs_on(day: Day, row: Row?) -> Bool {
@@ -65,6 +70,20 @@ pub fn Policy.decide(self, service: Service, billed: Row?, current: Row?) -> Ver
       and runs_on(@today, row)
       and row.term.last >= paid.term.last
   }
+
+  // It gives every day that's paid for or in grace. It gives no other, except that a change keeps
+  // the days that the service already had.
+  claim if result is :correct(action, row) and action != :stop {
+    every day: Day {
+      if day >= @today {
+        runs_on(day, row) == (@covers(day, billed) or (action == :change and runs_on(day, current)))
+      }
+    }
+  }
+
+  // A start has billing's first day, and a change keeps the service's own.
+  claim if result is :correct(:start, row) { row.term.first == billed?.term.first }
+  claim if result is :correct(:change, row) { row.term.first == current?.term.first }
 
   // Only a stop ends a running service any sooner, and it names the row that's running.
   claim if result is :correct(action, row) and current is some(was) and runs_on(@today, was) {

@@ -54,6 +54,14 @@ test "a reader who canceled gets what they paid for, and no grace" {
     == :correct(:stop, running)
 }
 
+test "a start or a change for a reader who canceled ends on the last day that they paid for" {
+  canceled = Row { ..row("daily", 50, 200), is_canceled: true }
+  service = each(Service.all)
+  expect desk.decide(service, canceled, none) == :correct(:start, row("daily", 50, 200))
+  expect desk.decide(service, canceled, row("sunday", 0, 150))
+    == :correct(:change, row("daily", 0, 200))
+}
+
 test "a service that billing doesn't cover is stopped" {
   running = row("daily", 0, 500)
   expect desk.decide(:delivery, none, running) == :correct(:stop, running)
