@@ -57,6 +57,38 @@ spec fn is_held_on(day: Day, row: Row?) -> Bool {
   row is some(found) and found.hold is some(hold) and hold.first <= day <= hold.last
 }
 
+// Whether billing shows a term that's paid for or in grace today, or that's still to come.
+spec fn Policy.has_account(self, billed: Row?) -> Bool {
+  @covers(@today, billed) or (billed is some(account) and account.term.first > @today)
+}
+
+// Whether the service's system has a hold on this day if, and only if, it should.
+spec fn hold_agrees_on(day: Day, service: Service, billed: Row?, current: Row?) -> Bool {
+  is_held_on(day, current) == (service == :delivery and is_held_on(day, billed))
+}
+
+// Whether the rows give this reason to ask a person. NOTES.md lists the reasons.
+pub spec fn Policy.has_doubt(
+  self,
+  doubt: Doubt,
+  service: Service,
+  billed: Row?,
+  current: Row?,
+) -> Bool {
+  match doubt {
+    :unknown_plan(plan) => not @plans.has(plan)
+      and ((current is some(row) and row.plan == plan and row.term.last >= @today)
+        or (billed is some(account) and account.plan == plan and @has_account(account)))
+    :runs_before_term =>
+      runs_on(@today, current) and billed is some(account) and account.term.first > @today
+    :holds_differ => @owes(service, billed)
+      and (any day: Day { day >= @today and is_held_on(day, current) })
+      and (any day: Day {
+        day >= @today and not hold_agrees_on(day, service, billed, current)
+      })
+  }
+}
+
 // `billed` is the reader's row in billing, and `current` is their row in the service's own system.
 pub fn Policy.decide(self, service: Service, billed: Row?, current: Row?) -> Verdict {
   // A service that's owed is never stopped, and no other is started or changed.
@@ -113,6 +145,12 @@ pub fn Policy.decide(self, service: Service, billed: Row?, current: Row?) -> Ver
   // No correction holds back a service on a day that the reader didn't ask for.
   claim if result is :correct(:start | :change, row) {
     row.hold is none or (service == :delivery and row.hold == billed?.hold)
+  }
+
+  // A case goes to a person exactly if there's a reason to, and the reason that's given is true.
+  claim if result is :refer(doubt) { @has_doubt(doubt, service, billed, current) }
+  claim every doubt: Doubt {
+    if @has_doubt(doubt, service, billed, current) { result is :refer(_) }
   }
 
   // A plan that the desk hasn't listed, such as a staff pass, may have rules of its own.

@@ -99,3 +99,16 @@ test "an unknown plan, or a service ahead of its term, goes to a person" {
   expect desk.decide(:access, row("daily", 101, 200), running) == :refer(:runs_before_term)
   expect desk.decide(:access, row("daily", 101, 200), none) == :leave
 }
+
+test "an unknown plan goes to a person from before its first day through its last" {
+  pass = each(row("staff", 0, 100), row("staff", 100, 100), row("staff", 101, 200))
+  expect desk.decide(:access, none, pass) == :refer(:unknown_plan("staff"))
+  expect desk.decide(:access, pass, none) == :refer(:unknown_plan("staff"))
+}
+
+test "an unknown plan is ignored once it has run out, which in billing is after its grace" {
+  running = row("daily", 0, 500)
+  expect desk.decide(:access, none, row("staff", 0, 99)) == :leave
+  expect desk.decide(:access, row("promo", 0, 86), running) == :refer(:unknown_plan("promo"))
+  expect desk.decide(:access, row("promo", 0, 85), running) == :correct(:stop, running)
+}
