@@ -153,6 +153,26 @@ pub fn Policy.decide(self, service: Service, billed: Row?, current: Row?) -> Ver
     if @has_doubt(doubt, service, billed, current) { result is :refer(_) }
   }
 
+  // The next three say what must never happen to the readers whom `owes` leaves out. Someone who
+  // has paid, even in advance, only loses a service that the desk says their present plan lacks.
+  claim if result is :correct(:stop, _) and billed is some(paid) {
+    spec grace = if paid.is_canceled { 0 } else { Int(@grace_days) }
+    paid.term.last + grace < @today
+      or (paid.term.first <= @today
+        and @plans.get(paid.plan) is some(included)
+        and not included.has(service))
+  }
+
+  // Someone who has paid for a plan that the desk doesn't list is never passed over.
+  claim if billed is some(paid) and not @plans.has(paid.plan) and paid.term.last >= @today {
+    result is :refer(_)
+  }
+
+  // A pass that the desk doesn't list is never stopped or replaced before it has run out.
+  claim if result is :correct(_, _) and current is some(was) {
+    @plans.has(was.plan) or was.term.last < @today
+  }
+
   // A plan that the desk hasn't listed, such as a staff pass, may have rules of its own.
   if current is some(row) and row.term.last >= @today and not @plans.has(row.plan) {
     return :refer(:unknown_plan(row.plan))
