@@ -89,6 +89,18 @@ pub spec fn Policy.has_doubt(
   }
 }
 
+// Whether the service's row has the billed plan, lasts through the paid term and has the right
+// hold.
+spec fn Policy.is_up_to_date(self, service: Service, billed: Row?, current: Row?) -> Bool {
+  billed is some(paid)
+    and current is some(row)
+    and row.plan == paid.plan
+    and row.term.last >= paid.term.last
+    and every day: Day {
+      day < @today or hold_agrees_on(day, service, billed, current)
+    }
+}
+
 // `billed` is the reader's row in billing, and `current` is their row in the service's own system.
 pub fn Policy.decide(self, service: Service, billed: Row?, current: Row?) -> Verdict {
   // A service that's owed is never stopped, and no other is started or changed.
@@ -145,6 +157,20 @@ pub fn Policy.decide(self, service: Service, billed: Row?, current: Row?) -> Ver
   // No correction holds back a service on a day that the reader didn't ask for.
   claim if result is :correct(:start | :change, row) {
     row.hold is none or (service == :delivery and row.hold == billed?.hold)
+  }
+
+  // A start is only for a service that isn't running, and never comes during a hold.
+  claim if result is :correct(:start, _) {
+    not runs_on(@today, current) and not (service == :delivery and is_held_on(@today, billed))
+  }
+
+  // A change is only for a running service that's out of date, and no such service is left alone.
+  claim if result is :correct(:change, _) {
+    runs_on(@today, current) and not @is_up_to_date(service, billed, current)
+  }
+
+  claim if result is :leave and runs_on(@today, current) {
+    @is_up_to_date(service, billed, current)
   }
 
   // A case goes to a person exactly if there's a reason to, and the reason that's given is true.
