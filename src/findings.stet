@@ -16,6 +16,29 @@ fn only_row(entry: Entry) -> Row? {
   if entry is :one(row) { row } else { none }
 }
 
+spec fn has_conflict(subscriber: Subscriber) -> Bool {
+  subscriber.billing is :conflicting(_, _)
+    or subscriber.access is :conflicting(_, _)
+    or subscriber.delivery is :conflicting(_, _)
+}
+
+// What the rules find when `own`, which is this service's entry, is set beside billing's.
+spec fn findings_for(
+  service: Service,
+  own: Entry,
+  subscriber: Subscriber,
+  rules: Policy,
+) -> [Finding] {
+  billed: Row? = if subscriber.billing is :one(row) { row } else { none }
+  current: Row? = if own is :one(row) { row } else { none }
+  compared = Comparison { subscriber: subscriber.number, service, billed, current }
+  match rules.decide(service, billed, current) {
+    :leave => []
+    :correct(action, row) => [:correction(Correction { compared, action, row })]
+    :refer(doubt) => [:doubt(compared, doubt)]
+  }
+}
+
 pub fn of(subscriber: Subscriber, rules: Policy) -> List<Finding> {
   // Every conflict goes to a person, and its subscriber gets no correction.
   claim every system: System {
@@ -23,6 +46,15 @@ pub fn of(subscriber: Subscriber, rules: Policy) -> List<Finding> {
       result.has(:conflict(system, first, second))
         and result.all(finding => finding is not :correction(_))
     }
+  }
+
+  claim if has_conflict(subscriber) { result.all(finding => finding is :conflict(_, _, _)) }
+
+  // Otherwise each service is judged once, on its own row, and no verdict is dropped or altered.
+  claim if not has_conflict(subscriber) {
+    result
+      == findings_for(:access, subscriber.access, subscriber, rules)
+        + findings_for(:delivery, subscriber.delivery, subscriber, rules)
   }
 
   var found = List<Finding>()
