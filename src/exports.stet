@@ -101,6 +101,11 @@ pub fn Export.next_row<E>(edit self, source: fn() -> List<u8>? fails E) -> Row? 
     }
   }
 
+  // Each row that counts toward the closing count is handed over, so none is passed over unseen.
+  claim if succeeds {
+    @progress.rows == old @progress.rows + if result is none { 0 } else { 1 }
+  }
+
   loop {
     line = @next_line(source) catch Flaw(flaw) { fail @error(flaw) }
     @progress.accept(line) catch flaw { fail @error(flaw) }

@@ -15,6 +15,16 @@ pub fn Subscriber.entry(self, system: System) -> read Entry {
   }
 }
 
+// Whether the entry is about this subscriber, and any conflict is between rows that differ.
+spec fn Entry.is_for(self, number: u64) -> Bool {
+  match self {
+    :absent => true
+    :one(row) => row.subscriber == number
+    :conflicting(first, second) =>
+      first.subscriber == number and second.subscriber == number and first != second
+  }
+}
+
 fn Entry.plus(take self, take row: Row) -> Entry {
   // A row only stands alone if every row so far was the same, so a conflict is never forgotten.
   claim if (old self) is :absent or old self == Entry.one(old row) {
@@ -55,9 +65,25 @@ fn Cursor.take_entry<E>(edit self, number: u64, source: fn(System) -> List<u8>? 
   claim if succeeds { @is_past(number) }
   claim if succeeds { (result is :absent) == (old self).is_past(number) }
 
+  claim if succeeds { result.is_for(number) }
+
+  // However many rows a subscriber has, one only stands alone if all of them are the same.
+  claim if succeeds and result is :one(only) {
+    old @next == only
+      and every Export.next_row returned following {
+        following?.subscriber != number or following == only
+      }
+  }
+
   system = @export.system
   var entry = Entry.absent
   while @next?.subscriber == number {
+    // Each row that has been read is in the entry, unless it's still waiting in `next`.
+    invariant if entry is :absent { @next == old @next and Export.next_row never called }
+    invariant if entry is :one(only) {
+      old @next == only and every Export.next_row returned row { row == only or row == @next }
+    }
+
     following = @export.next_row(() => source(system))
     entry = entry.plus(replace(edit @next, following) else panic("the loop saw a row"))
   }
@@ -75,6 +101,16 @@ fn Walk.next<E>(edit self, source: fn(System) -> List<u8>? fails E) -> Subscribe
   // Nobody is judged until every export has moved past them.
   claim if succeeds and result is some(Subscriber { number, .. }) {
     @billing.is_past(number) and @access.is_past(number) and @delivery.is_past(number)
+  }
+
+  // They get only their own rows, and are only absent from an export that had no more for them.
+  claim if succeeds and result is some(Subscriber { number, billing, access, delivery }) {
+    billing.is_for(number)
+      and access.is_for(number)
+      and delivery.is_for(number)
+      and (billing is :absent) == (old @billing).is_past(number)
+      and (access is :absent) == (old @access).is_past(number)
+      and (delivery is :absent) == (old @delivery).is_past(number)
   }
 
   // The walk only ends once every export has given the right closing count.
