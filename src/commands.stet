@@ -29,7 +29,7 @@ fn Job.read_pipe(self, read_end: net.Conn) -> List<u8>? {
 // outlive it. An `output` of :pipe is passed on to standard error, to keep it out of the report.
 fn Job.run(self, input: exec.Stdio, output: exec.Stdio) {
   claim if succeeds {
-    last exec.run_streaming returned run and run.status is :exited(0)
+    last exec.run_streaming returned run and run.status is :exited(0) and run.complete
   }
 
   options = exec.Start {
@@ -73,6 +73,8 @@ pub fn Producer.next_chunk(self) -> List<u8>? { @job.read_pipe(@read_end) }
 
 // Runs the command, and pipes it what `fill` writes. It has to read all of that, and succeed.
 pub fn Job.feed<E>(self, fill: fn(fn([u8]) fails CommandFailed) fails E | CommandFailed) {
+  claim if succeeds { Job.run returned _ and Job.read_pipe returned none }
+
   (read_end, write_end) = @make_pipe()
   _ = tasks.all(
     () => {

@@ -15,6 +15,9 @@ import ./updates { Batch }
 // No update is run until the exports have been compared to their ends, and the report is written.
 claim before Job.feed(_, _) { Run.compare returned _ and reconcile.print_report returned _ }
 
+// There's no other way to run a command, and only the comparison runs an export.
+claim never uses programs except [Run.compare, Job.feed]
+
 const program = "who-gets-the-paper"
 
 // Compares the billing, access and delivery exports, and corrects access and delivery.
@@ -85,6 +88,14 @@ fn send_all(run: Run, batch: Batch) -> Bool {
 
 fn reconcile_folder(options: Options) -> Outcome {
   claim if options.dry_run { Job.feed never called }
+
+  // The exit code tells the truth about what was sent.
+  claim if result is :not_started | :nothing_sent { Job.feed never called }
+  claim if result is :settled | :needs_person and not options.dry_run {
+    Job.feed never failed
+      and Batch.send(service: Service.access) returned _
+      and Batch.send(service: Service.delivery) returned _
+  }
 
   run = prepare(options) catch e {
     say("{e}")

@@ -21,7 +21,15 @@ fn Run.job(self, name: Str, shell_line: Str) -> Job {
 // are dropped.
 pub fn Run.compare(self) -> Batch {
   claim if succeeds { walk.each_subscriber returned _ }
-  claim if succeeds { Producer.run never failed }
+  claim if succeeds { Producer.run never failed and Producer.run.calls.size == 3 }
+
+  // It goes by the desk's own settings.
+  claim if succeeds { result.removal_limit == @desk.removal_limit }
+  claim before findings.of(_, used) {
+    used.today == @today
+      and used.grace_days == @desk.grace_days
+      and identical(used.plans, @desk.plans)
+  }
 
   rules = Policy { today: @today, grace_days: @desk.grace_days, plans: @desk.plans }
   var found = Spool.create(@folder)

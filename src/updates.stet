@@ -12,6 +12,13 @@ pub fn Batch.exceeds_limit(self) -> Bool { @found.removals > @removal_limit }
 
 // Returns the correction that may be sent for this finding, or none if it needs a person.
 pub fn Batch.approve(self, finding: Finding) -> Correction? {
+  // The limit holds back stops and nothing else, and only once it's exceeded.
+  claim result == match finding {
+    :correction(wanted) if wanted.action != :stop or @found.removals <= @removal_limit =>
+      some(wanted)
+    else => none
+  }
+
   :correction(correction) = finding else return none
   if correction.action == :stop and @exceeds_limit() { none } else { correction }
 }
