@@ -1,6 +1,8 @@
 // These tests run the real main on a simulated machine. The scripts in test/ use real processes.
 import exec { Script }
+import random
 import server/scenarios { CommandResult, run_command, start_command, wait, write_file }
+import ./model { Book, DrawnRow, Effects, Newspaper, Offset, Plan, Reader }
 
 with scenarios
 
@@ -220,4 +222,76 @@ test "cases for a person are listed even if an update fails, and they get no cor
     expect sent_to("update-access") == "start,1,daily,2027-01-01,2027-02-14\nEND,1\n"
     expect sent_to("update-delivery") is none
   })
+}
+
+fn set_up(paper: Newspaper, limit: Int) {
+  write_file("desk/desk.json", paper.desk_json(limit))
+  for book in Book.all { set_export(book.name, model.with_count(paper.rows(book))) }
+}
+
+fn run_for_effects() -> Effects {
+  result = run_command(arguments)
+  Effects {
+    exit_code: result.exit_code,
+    report: result.stdout,
+    to_access: sent_to("update-access"),
+    to_delivery: sent_to("update-delivery"),
+  }
+}
+
+// Tries a limit that the removals exceed by one, one that they just meet, and one with room left.
+fn expect_to_match_model(paper: Newspaper) {
+  limit = max(paper.removals() + each(-1, 0, 1), 0)
+  at_the_desk(() => {
+    set_up(paper, limit)
+    expect run_for_effects() == paper.effects(limit)
+  })
+}
+
+test "the report, the exit code and both updates' input match the model's" (paper: Newspaper) {
+  expect_to_match_model(paper)
+}
+
+fn draw_days(edit rng: random.Rng) -> (Offset, Offset) { (rng.below(7) - 3, rng.below(7) - 3) }
+
+fn draw_row(edit rng: random.Rng) -> DrawnRow {
+  DrawnRow {
+    plan: Plan.all[rng.below(Plan.all.size)],
+    term: draw_days(edit rng),
+    hold: if rng.below(2) == 0 { draw_days(edit rng) } else { none },
+    is_canceled: rng.below(3) == 0,
+  }
+}
+
+// Generated newspapers are small. This one's findings also overflow from memory to the spool's
+// file.
+fn large_newspaper() -> Newspaper {
+  var rng = random.new(1), readers = List<Reader>()
+  for _ in 0..600 {
+    rows =
+      List<DrawnRow?>.filled_by(3, _ => if rng.below(5) > 0 { draw_row(edit rng) } else { none })
+    book = Book.all[rng.below(3)]
+    readers.push(Reader {
+      billing: rows[0],
+      access: rows[1],
+      delivery: rows[2],
+      again: if rng.below(5) == 0 { book } else { none },
+      extra: if rng.below(10) == 0 { (book, draw_row(edit rng)) } else { none },
+    })
+  }
+
+  Newspaper { readers, grace: 2 }
+}
+
+test "a large newspaper, with every kind of finding, matches the model" {
+  paper = large_newspaper()
+  report = paper.effects(0).report
+  for service in ["access", "delivery"] {
+    for kind in ["start", "change", "stop", "the desk has no", "it's running", "conflicting"] {
+      expect report.contains("{service}: {kind}")
+    }
+  }
+
+  expect report.contains("delivery: the vacation") and report.contains("billing: conflicting")
+  expect_to_match_model(paper)
 }

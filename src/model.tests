@@ -1,0 +1,224 @@
+// A plain version of the whole run, written from README.md and NOTES.md. It holds every row in
+// memory and goes day by day. It uses none of the program's code, so that a slip can't be in both.
+
+// Days are counted from today, 2027-01-07. There are few, so that ranges often just meet or miss.
+pub type Offset = Int where -3 <= it <= 3
+pub type Grace = Int where 0 <= it <= 2
+const remaining_days: List<Int> = [0, 1, 2, 3, 4, 5]
+
+pub table Book | has_holds: Bool {
+  billing      | true
+  access       | false
+  delivery     | true
+}
+
+// The desk lists all of these but staff. One has a name that CSV has to quote.
+pub table Plan | title: Str   | cell: Str {
+  daily        | "daily"      | "daily"
+  sunday       | `sun, "big"` | `"sun, ""big"""`
+  digital      | "digital"    | "digital"
+  staff        | "staff"      | "staff"
+}
+
+const plans_json =
+  `{"daily": ["access", "delivery"], "sun, \"big\"": ["delivery"], "digital": ["access"]}`
+
+fn Plan.includes(self, service: Book) -> Bool {
+  self == :daily or self == if service == :access { Plan.digital } else { :sunday }
+}
+
+pub data DrawnRow { plan: Plan, term: (Offset, Offset), hold: (Offset, Offset)?, is_canceled: Bool }
+
+// `again` exports a book's row twice, and `extra` adds a row that may conflict with it.
+pub data Reader {
+  billing: DrawnRow?,
+  access: DrawnRow?,
+  delivery: DrawnRow?,
+  again: Book?,
+  extra: (Book, DrawnRow)?,
+}
+
+data Days { first: Int, last: Int }
+data Line { plan: Plan, term: Days, hold: Days?, is_canceled: Bool = false }
+
+fn between(ends: (Offset, Offset)) -> Days {
+  Days { first: min(ends.0, ends.1), last: max(ends.0, ends.1) }
+}
+
+fn Days.has(self, day: Int) -> Bool { @first <= day <= @last }
+
+fn Days.join(self, separator: Str) -> Text {
+  [@first, @last].map(day => "2027-01-{(7 + day).zero_pad(2)}").join(separator)
+}
+
+fn Reader.lines(self, book: Book) -> List<Line> {
+  var drawn = List<DrawnRow>()
+  if [@billing, @access, @delivery][Int(book)] is some(row) {
+    drawn.grow_by(if @again == book { 2 } else { 1 }, row)
+  }
+
+  if @extra is some((target, row)) and target == book { drawn.push(row) }
+  drawn.map(row => Line {
+    plan: row.plan,
+    term: between(row.term),
+    hold: if book.has_holds { row.hold.map(between) } else { none },
+    is_canceled: book == :billing and row.is_canceled,
+  })
+}
+
+fn Line.csv(self, number: Int, book: Book) -> Text {
+  var text = "{number},{@plan.cell},{@term.join(",")}"
+  if book.has_holds { text.add(",{@hold.map(days => days.join(",")) else ","}") }
+  if book == :billing {
+    text.add(if @is_canceled { ",canceled" } else { ",active" })
+  }
+
+  text
+}
+
+fn in_words(found: Line?) -> Text {
+  line = found else return "nothing"
+  hold = line.hold.map(days => ", on hold {days.join(" to ")}") else ""
+  "{line.plan.title} {line.term.join(" to ")}{hold}{if line.is_canceled { ", canceled" } else { "" }}"
+}
+
+fn held_days(line: Line?) -> List<Int> {
+  remaining_days.filter(day => line?.hold is some(days) and days.has(day))
+}
+
+type Ruling = fine | send(Text, Line) | ask(Text)
+
+fn judge(service: Book, billed: Line?, current: Line?, grace: Grace) -> Ruling {
+  unlisted = Ruling.ask("the desk has no plan called staff")
+  if current is some(line) and line.plan == :staff and line.term.last >= 0 { return unlisted }
+
+  running: Line? = if current is some(line) and line.term.has(0) { line } else { none }
+  not_owed = running.map(line => Ruling.send("stop", line)) else :fine
+  paid = billed else return not_owed
+  owed = Days { ..paid.term, last: paid.term.last + if paid.is_canceled { 0 } else { grace } }
+  if paid.plan == :staff and owed.last >= 0 { return unlisted }
+  if owed.first > 0 and running is not none {
+    return :ask("it's running before the paid term begins")
+  }
+
+  if not owed.has(0) or not paid.plan.includes(service) { return not_owed }
+
+  away: List<Int> = if service == :delivery { held_days(paid) } else { [] }
+  paused = held_days(current)
+  if paused != [] and paused != away { return :ask("the vacation holds differ") }
+
+  wanted = Line { plan: paid.plan, term: owed, hold: if away == [] { none } else { paid.hold } }
+  line = running else return if away.has(0) { :fine } else { :send("start", wanted) }
+  if line.plan == paid.plan and line.term.last >= paid.term.last and paused == away { return :fine }
+  :send("change", Line {
+    ..wanted,
+    term: Days { ..line.term, last: max(line.term.last, owed.last) },
+  })
+}
+
+// A line of the report. A correction also has the line that its service is to be sent.
+data Item { words: Text, update: (Book, Text)? = none, is_stop: Bool = false }
+
+fn Reader.items(self, number: Int, grace: Grace) -> List<Item> {
+  var items = List<Item>()
+  for book in Book.all {
+    lines = @lines(book)
+    if lines.first_where(line => line != lines[0]) is some(other) {
+      both = "{in_words(lines[0])}; {in_words(other)}"
+      items.push(Item { words: "{number} {book}: conflicting duplicates ({both})" })
+    }
+  }
+
+  if not items.is_empty() { return items }
+  billed: Line? = @lines(:billing).first()
+  for service in [Book.access, :delivery] {
+    current: Line? = @lines(service).first()
+    evidence = "(billing has {in_words(billed)}; {service} has {in_words(current)})"
+    match judge(service, billed, current, grace) {
+      :fine => {}
+      :ask(why) => items.push(Item { words: "{number} {service}: {why} {evidence}" })
+      :send(action, line) => items.push(Item {
+        words: "{number} {service}: {action} {evidence}",
+        update: (service, "{action},{line.csv(number, service)}"),
+        is_stop: action == "stop",
+      })
+    }
+  }
+
+  items
+}
+
+pub data Newspaper { readers: List<Reader>, grace: Grace }
+
+// Numbers soon pass 9, where their order as text differs from their order as numbers.
+const first_number = 8
+
+// Returns the lines of an export, without its closing count.
+pub fn Newspaper.rows(self, book: Book) -> List<Text> {
+  var rows = List<Text>()
+  for index, reader in @readers {
+    for line in reader.lines(book) { rows.push(line.csv(first_number + index, book)) }
+  }
+
+  rows
+}
+
+pub fn with_count(lines: [Text]) -> Text {
+  lines.map(line => "{line}\n").join("") + "END,{lines.size}\n"
+}
+
+pub fn Newspaper.desk_json(self, limit: Int) -> Text {
+  """
+    \{
+      "grace_days": {@grace},
+      "removal_limit": {limit},
+      "plans": {plans_json},
+      "exports": \{"billing": "billing", "access": "access", "delivery": "delivery"},
+      "updates": \{"access": "update-access", "delivery": "update-delivery"}
+    }
+    """
+}
+
+fn Newspaper.items(self) -> List<Item> {
+  var items = List<Item>()
+  for index, reader in @readers { items.append(reader.items(first_number + index, @grace)) }
+  items
+}
+
+pub fn Newspaper.removals(self) -> Int { @items().count(item => item.is_stop) }
+
+// All that a run lets anyone see. An update's input is none if it isn't run.
+pub data Effects { exit_code: Int, report: Text, to_access: Text?, to_delivery: Text? }
+
+fn section(title: Str, items: [Item]) -> Text {
+  if items.is_empty() {
+    ""
+  } else {
+    "{title}:\n" + items.map(item => "  {item.words}\n").join("")
+  }
+}
+
+fn input_of(service: Book, sent: [Item]) -> Text? {
+  lines: List<Text> = sent.filter_map(item => {
+    (target, line) = try item.update
+    if target == service { line } else { none }
+  })
+
+  if lines.is_empty() { none } else { with_count(lines) }
+}
+
+pub fn Newspaper.effects(self, limit: Int) -> Effects {
+  items = @items()
+  removals = @removals()
+  cases = items.filter(item => item.update is none)
+  held = items.filter(item => item.is_stop and removals > limit)
+  sent = items.filter(item => item.update is not none and not held.has(item))
+  Effects {
+    exit_code: if cases.is_empty() and held.is_empty() { 0 } else { 1 },
+    report: section("Corrections", sent)
+      + section("For a person", cases)
+      + section("Removals held for a person ({removals} found, limit {limit})", held),
+    to_access: input_of(:access, sent),
+    to_delivery: input_of(:delivery, sent),
+  }
+}
