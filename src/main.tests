@@ -295,3 +295,30 @@ test "a large newspaper, with every kind of finding, matches the model" {
   expect report.contains("delivery: the vacation") and report.contains("billing: conflicting")
   expect_to_match_model(paper)
 }
+
+fn expect_one_run_to_be_enough(paper: Newspaper) {
+  at_the_desk(() => {
+    set_up(paper, each(0, paper.removals()))
+    expect run_command(arguments).exit_code <= 1
+    for service in [Book.access, :delivery] {
+      var rows = paper.rows(service)
+      model.apply(edit rows, sent_to("update-{service}") else "")
+      set_export(service.name, model.with_count(rows))
+    }
+
+    started = Exec.calls.size
+    again = run_command(arguments)
+    expect again.exit_code <= 1 and not again.stdout.contains("Corrections:")
+    expect Exec.calls.size == started + 3
+  })
+}
+
+test "once both systems have applied what they were sent, a second run sends nothing" (
+  paper: Newspaper,
+) {
+  expect_one_run_to_be_enough(paper)
+}
+
+test "one run is enough for a large newspaper too" {
+  expect_one_run_to_be_enough(large_newspaper())
+}

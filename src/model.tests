@@ -222,3 +222,24 @@ pub fn Newspaper.effects(self, limit: Int) -> Effects {
     to_delivery: input_of(:delivery, sent),
   }
 }
+
+fn number_in(row: Str) -> Int {
+  row.cut(',').0.to_int() else panic("a row begins with its number")
+}
+
+// Does to a system's rows what README.md asks of an update command.
+pub fn apply(edit rows: List<Text>, input: Str) {
+  for line in input.lines() {
+    (action, some(row)) = line.cut(',') else panic("a line begins with an action")
+    match action {
+      "start" | "change" => {
+        rows.retain(other => number_in(other) != number_in(row))
+        rows.push(row)
+      }
+      "stop" => rows.retain(other => other != row)
+      else => expect action == "END"
+    }
+  }
+
+  rows.sort_by(row => number_in(row))
+}
