@@ -401,3 +401,18 @@ test "the desk is told what's wrong with an export" {
     expect_nothing_sent(run_command(arguments), "the access export, {flaw}")
   })
 }
+
+test "whatever fails, no removal is sent while they exceed the limit" {
+  // This is enough to reach the spool's file, so that the disk can fail too.
+  paper = Newspaper { readers: large_newspaper().readers[..200], grace: 2 }
+  limit = paper.removals() - 1
+  whole = paper.effects(limit)
+  at_the_desk(() => {
+    set_up(paper, limit)
+    seen = simulate(run_for_effects)
+    expect (whole.to_access else "").starts_with(seen.to_access else "")
+    expect (whole.to_delivery else "").starts_with(seen.to_delivery else "")
+    if seen.exit_code <= 1 { expect seen == whole }
+    if seen.exit_code is 2 | 3 { expect seen.to_access is none and seen.to_delivery is none }
+  })
+}
