@@ -89,6 +89,9 @@ fn send_all(run: Run, batch: Batch) -> Bool {
 fn reconcile_folder(options: Options) -> Outcome {
   claim if options.dry_run { Job.feed never called }
 
+  // A run that may send takes the lock before it reads anything that another could make stale.
+  claim before Run.compare(_) { options.dry_run or io.lock returned _ }
+
   // The exit code tells the truth about what was sent.
   claim if result is :not_started | :nothing_sent { Job.feed never called }
   claim if result is :settled | :needs_person and not options.dry_run {

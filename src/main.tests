@@ -176,6 +176,15 @@ test "while one run is sending, another is refused unless it's a dry run" {
   })
 }
 
+test "of three runs that start together, only one reads the exports and sends corrections" {
+  at_the_desk(() => {
+    set_command("billing", Script { steps: [:sleep(1m), :stdout(billing)] })
+    runs = List.filled_by(3, _ => start_command(arguments))
+    expect runs.filter_map(process => process.wait_for_exit(1h)).sorted() == [0, 2, 2]
+    expect Exec.calls.size == 5
+  })
+}
+
 test "a signal during the exports stops them, and nothing is sent" {
   at_the_desk(() => {
     set_command("access", Script { steps: [:stdout(access), :sleep(1h)] })

@@ -5,7 +5,7 @@ fail() { echo "$*"; exit 1; }
 
 # Makes desk/ a new copy of the example.
 new_desk() {
-  rm -rf desk
+  rm -rf desk program.pid
   mkdir desk
   cp "$example"/desk.json "$example"/*.csv desk
 }
@@ -21,7 +21,9 @@ expect_exit() {
   expected_code=$1
   shift
   code=0
-  "$PROGRAM" desk --date 2027-01-07 "$@" > out 2> err || code=$?
+  "$PROGRAM" desk --date 2027-01-07 "$@" > out 2> err &
+  echo $! > program.pid
+  wait $! || code=$?
   [ "$code" = "$expected_code" ] || fail "expected exit code $expected_code, got $code: $(cat err)"
 }
 
@@ -37,4 +39,14 @@ expect_ended() {
 
 expect_nothing_sent() {
   if [ -e desk/access.sent ] || [ -e desk/delivery.sent ]; then fail "an update was run"; fi
+}
+
+# The last update runs this once it has read its input, to note the program's peak memory in kB.
+record_memory='until [ -s ../program.pid ]; do sleep 0.05; done
+  awk "/^VmHWM:/ { print \$2 }" "/proc/$(cat ../program.pid)/status" > peak'
+
+# The program needs about 4 MB. The limit leaves room for another machine, but not for an export.
+expect_little_memory() {
+  [ "$(cat desk/peak)" -le 16384 ] || fail "$1 took $(cat desk/peak) kB of memory"
+  echo "$1: $(cat desk/peak) kB"
 }

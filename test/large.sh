@@ -12,7 +12,9 @@ new_desk
 set_command 'cat billing.csv' billing "seq -f $row,2027-01-31,,,active 1 2 $subscribers; echo END,$half"
 set_command 'cat access.csv' access "seq -f $row,2027-01-31 2 2 $subscribers; echo END,$half"
 set_command 'cat delivery.csv' delivery "seq -f $row,2027-01-31,, 2 2 $subscribers; echo END,$half"
+set_command 'cat > delivery.sent' update "cat > delivery.sent; $record_memory"
 expect_exit 1
+expect_little_memory "two findings for every subscriber"
 
 grep -qx "Removals held for a person ($subscribers found, limit 25):" out
 [ "$(wc -l < out)" -eq $((2 * subscribers + 2)) ]
