@@ -27,6 +27,7 @@ What's owed:
 - A reader is owed their plan's services from billing's first day through its last day, and for
   `grace_days` more unless they've canceled.
 - `start` is for a service that's owed and isn't running today. It runs through the last day owed.
+  It replaces any row that would have started later, even one that would have ended later.
 - `change` is for a running service that has the wrong plan, ends before billing's last day or lacks
   billing's hold. It keeps the first day, and never brings the last day forward.
 - `stop` is for a service that's running today and isn't owed. A row that starts later, or that only
@@ -39,6 +40,7 @@ What goes to a person:
 - Any two different rows for one subscriber in one export conflict, even consecutive terms. The
   report shows the first two. Identical rows count as one, except in the closing count.
 - A plan that desk.json doesn't list, unless its row has run out. So a staff pass is never stopped.
+  A billing row only runs out after its days of grace.
 - A service that's running before billing's term begins.
 - A hold in delivery that billing lacks or dates differently, if the reader is owed delivery.
 - A conflict holds back both services' corrections. The other cases hold back only their own.

@@ -52,29 +52,49 @@ It has to read all of its input and exit with 0. Input with no `END` line was cu
 [NOTES.md](NOTES.md) says exactly who gets which correction.
 
 ## What's proved
-For one subscriber's rows:
+For one subscriber's rows, on any day and with any settings:
 - A service is never stopped or shortened while it's paid for or in grace, and no other is started.
-  A start or a change gives the billed plan through the whole paid term.
-- A reader who is locked out today, or gets a service that isn't owed, is corrected or goes to a
-  person. Which of the two is only tested.
+  Nobody is stopped whose term is still to come, or who is paid up on a plan that the desk doesn't
+  list. A row on an unlisted plan is never stopped or replaced before it has run out.
+- A start or a change gives the billed plan. From today on, it gives every day that's paid for or in
+  grace, and no other, except that a change keeps the days that the service had.
 - A start or a change keeps every remaining day of a vacation hold, and adds no hold but billing's.
+- A case goes to a person exactly if NOTES.md gives a reason, and the reason that's named is true.
+  Otherwise a reader who is locked out is let in, a running service that isn't owed is stopped, and
+  one with the wrong plan, an early end or a missing hold is changed. Nothing else is corrected.
 - Once a correction is applied, another run that day finds nothing more for that service.
-- Rows that differ make a conflict. A conflict is a case for a person, and its subscriber gets no
-  correction.
+- Any of a subscriber's rows in one export that differ make a conflict. A conflict is a case for a
+  person, and its subscriber gets no correction. Otherwise each service is judged once, on its own row.
+
+These stop at the findings, before they're written to the temporary file.
 
 For a run:
 - An export's lines are accepted exactly if they're rows in order, then the right count, then nothing.
-  Nobody is judged until all three exports have moved past their number.
-- No update is started until all three exports have closed that way, with no command seen to fail,
-  and printing the report has succeeded. None is started in a dry run.
+  Nobody is judged until all three exports have moved past their number, or on another's rows.
+- The rules are given the run's day, and the desk's days of grace, plans and limit.
+- No update is started until all three exports have closed that way, three export commands have
+  exited with 0, and printing the report has succeeded. None is started in a dry run, and any other
+  run takes the lock before it starts the exports.
 - Each stop that's recorded is counted, and if the count exceeds the limit, no line is made for one.
+  The limit holds back nothing else.
+- A run that ends as not started, or with nothing sent, has started no update. One that ends as done
+  has tried both systems, unless it's a dry run, and each update that it started exited with 0.
+
+These start at lines that have been parsed, and stop before the text that's written. They take
+Stet's own libraries on trust.
 
 ## What's only tested
-Reading and writing CSV, handing each subscriber's rows to the rules, carrying the findings on to the
-report and the updates, the lock, and all that concerns processes: pipes, waiting for exit codes,
-timeouts and signals. These run against simulated faults in src/main.tests, and against real
-processes in test/.
+- **From the exports' text to the updates' text:** reading and writing CSV and dates, which command
+  belongs to which system, handing each subscriber to the rules, carrying the findings through the
+  temporary file, the report, and which exit code a finished run gets. Generated newspapers go through
+  the whole program, with removals below, at and above the limit, and are compared with the plain
+  version in src/model.tests. They're also run again with their corrections applied, and with one
+  export damaged.
+- **Processes:** pipes, timeouts, signals, and that the lock is held until the run ends. These run
+  against simulated faults and overlapping runs in src/main.tests, and against real processes in test/.
+- **That the exports aren't loaded whole.** test/large.sh and test/memory.sh pipe millions of rows
+  through the built program, and fail if it takes over 16 MB of memory.
 
-Measured by hand, it uses under 4 MB of memory at each of these sizes. Ten million subscribers who
-agree take about 6 seconds. A million who each need two corrections take about 8, and 600 MB of
-temporary space in the folder.
+Measured by hand, it takes under 4 MB in those tests, and about 45 MB for a row near the 1 MiB limit.
+Ten million subscribers who agree take about 6 seconds. A million who each need two corrections take
+about 8, and 600 MB of temporary space in the folder.
