@@ -62,6 +62,7 @@ fn Cursor.start<E>(system: System, source: fn(System) -> List<u8>? fails E) -> C
 // number or its end.
 fn Cursor.take_entry<E>(edit self, number: u64, source: fn(System) -> List<u8>? fails E) -> Entry {
   proved require if @next is some(row) { number <= row.subscriber }
+  claim if succeeds { Export.next_row never failed }
   claim if succeeds { @is_past(number) }
   claim if succeeds { (result is :absent) == (old self).is_past(number) }
 
@@ -98,6 +99,8 @@ fn lower(a: u64?, b: u64?) -> u64? {
 type Walk { billing: Cursor, access: Cursor, delivery: Cursor }
 
 fn Walk.next<E>(edit self, source: fn(System) -> List<u8>? fails E) -> Subscriber? {
+  claim if succeeds { Export.next_row never failed }
+
   // Nobody is judged until every export has moved past them.
   claim if succeeds and result is some(Subscriber { number, .. }) {
     @billing.is_past(number) and @access.is_past(number) and @delivery.is_past(number)
