@@ -60,8 +60,9 @@ For one subscriber's rows, on any day and with any settings:
   grace, and no other, except that a change keeps the days that the service had.
 - A start or a change keeps every remaining day of a vacation hold, and adds no hold but billing's.
 - A case goes to a person exactly if NOTES.md gives a reason, and the reason that's named is true.
-  Otherwise a reader who is locked out is let in, a running service that isn't owed is stopped, and
-  one with the wrong plan, an early end or a missing hold is changed. Nothing else is corrected.
+  Otherwise a service that's owed and isn't running is started, unless it's delivery during a hold.
+  A running one is stopped if it isn't owed, and changed if it has the wrong plan, an early end or a
+  missing hold. Nothing else is corrected.
 - Once a correction is applied, another run that day finds nothing more for that service.
 - Any of a subscriber's rows in one export that differ make a conflict. A conflict is a case for a
   person, and its subscriber gets no correction. Otherwise each service is judged once, on its own row.

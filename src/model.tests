@@ -79,7 +79,8 @@ fn Line.csv(self, number: Int, book: Book) -> Text {
 fn in_words(found: Line?) -> Text {
   line = found else return "nothing"
   hold = line.hold.map(days => ", on hold {days.join(" to ")}") else ""
-  "{line.plan.title} {line.term.join(" to ")}{hold}{if line.is_canceled { ", canceled" } else { "" }}"
+  status = if line.is_canceled { ", canceled" } else { "" }
+  "{line.plan.title} {line.term.join(" to ")}{hold}{status}"
 }
 
 fn held_days(line: Line?) -> List<Int> {
