@@ -41,6 +41,21 @@ expect_nothing_sent() {
   if [ -e desk/access.sent ] || [ -e desk/delivery.sent ]; then fail "an update was run"; fi
 }
 
+# Makes a full pipe named stalled, so that a write to it blocks, as under a pager that's waiting.
+stall() {
+  rm -f stalled
+  mkfifo stalled
+  exec 8<> stalled
+  dd if=/dev/zero of=stalled bs=4096 oflag=nonblock 2> /dev/null || true
+}
+
+# Reads that pipe until its writers have gone, and keeps what they printed in this file.
+drain_to() {
+  exec 9< stalled 8>&-
+  tr -d '\0' <&9 > "$1"
+  exec 9<&-
+}
+
 # The last update runs this once it has read its input, to note the program's peak memory in kB.
 record_memory='until [ -s ../program.pid ]; do sleep 0.05; done
   awk "/^VmHWM:/ { print \$2 }" "/proc/$(cat ../program.pid)/status" > peak'

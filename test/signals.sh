@@ -14,15 +14,19 @@ eventually() {
   fail "never succeeded: $*"
 }
 
+expect_program_to_exit() {
+  code=0
+  wait "$program" || code=$?
+  [ "$code" = "$1" ] || fail "expected exit code $1, got $code: $(cat err)"
+}
+
 # Sends a signal once a command has begun to hang, and checks the exit code.
 interrupt() {
   "$PROGRAM" desk --date 2027-01-07 > out 2> err &
   program=$!
   eventually test -s desk/pid
   kill "-$1" "$program"
-  code=0
-  wait "$program" || code=$?
-  [ "$code" = "$2" ] || fail "expected exit code $2 after $1, got $code: $(cat err)"
+  expect_program_to_exit "$2"
 }
 
 # An export gets the chance to clean up.
@@ -41,6 +45,36 @@ expect_text err 'access may have applied some, all or none of its corrections'
 expect_text err 'interrupted; no corrections were sent to delivery'
 expect_nothing_sent
 expect_ended desk/pid
+
+# Sends SIGTERM while the program is stuck on a print that follows the making of this file. Then
+# lets the print through, into the second file.
+interrupt_print() {
+  eventually test -e "$1"
+  sleep 1
+  kill -TERM "$program"
+  drain_to "$2"
+  expect_program_to_exit 143
+}
+
+# No update is started after a signal that came while the report was waiting for its reader.
+new_desk
+set_command 'cat access.csv' access 'cat access.csv; touch exported'
+stall
+"$PROGRAM" desk --date 2027-01-07 > stalled 2> err 8>&- &
+program=$!
+interrupt_print desk/exported out
+expect_nothing_sent
+expect_text err 'interrupted; no corrections were sent'
+if grep 'may have applied' err; then fail "an update was started after the signal"; fi
+
+# Nor is the second, after one that came while a message about the first was waiting.
+new_desk
+stall
+"$PROGRAM" desk --date 2027-01-07 > out 2> stalled 8>&- &
+program=$!
+interrupt_print desk/access.sent err
+expect_text err 'interrupted; no corrections were sent to delivery'
+[ ! -e desk/delivery.sent ] || fail "an update was started after the signal"
 
 # Even SIGKILL leaves no process, temporary file or lock.
 new_desk
