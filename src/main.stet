@@ -15,6 +15,13 @@ import ./updates { Batch }
 // No update is run until the exports have been compared to their ends, and the report is written.
 claim before Job.feed(_, _) { Run.compare returned _ and reconcile.print_report returned _ }
 
+// A print can block for any length of time, and a signal that comes then only arrives at the next
+// wait. So whatever has been printed, a wait has ended undisturbed since, before an update is run.
+claim before Job.feed(_, _) {
+  (after reconcile.print_report returned _ { last Timer.sleep returned :woke })
+    and after io.print_error returned _ { last Timer.sleep returned :woke }
+}
+
 // There's no other way to run a command, and only the comparison runs an export.
 claim never uses programs except [Run.compare, Job.feed]
 
