@@ -73,7 +73,8 @@ fn give_up(reason: Str) -> Outcome {
 fn send_all(run: Run, batch: Batch) -> Bool {
   var all_sent = true
   for service in Service.all {
-    if tasks.is_canceled() {
+    // This wait lets in a signal that came during a print. `is_canceled` wouldn't know of it yet.
+    if Timer.sleep(1ms) is not :woke {
       say("interrupted; no corrections were sent to {service}")
       all_sent = false
       continue

@@ -52,6 +52,7 @@ interrupt_print() {
   eventually test -e "$1"
   sleep 1
   kill -TERM "$program"
+  sleep 1
   drain_to "$2"
   expect_program_to_exit 143
 }
