@@ -41,6 +41,26 @@ expect_nothing_sent() {
   if [ -e desk/access.sent ] || [ -e desk/delivery.sent ]; then fail "an update was run"; fi
 }
 
+# Runs a command until it succeeds, for up to this many seconds.
+within_seconds() {
+  tries=$(($1 * 10))
+  shift
+  for _ in $(seq "$tries"); do
+    if "$@"; then return; fi
+    sleep 0.1
+  done
+  fail "never succeeded: $*"
+}
+
+eventually() { within_seconds 30 "$@"; }
+
+# Waits for the background run whose id is in $program, and checks its exit code.
+expect_program_to_exit() {
+  code=0
+  wait "$program" || code=$?
+  [ "$code" = "$1" ] || fail "expected exit code $1, got $code: $(cat err)"
+}
+
 # Makes a full pipe named stalled, so that a write to it blocks, as under a pager that's waiting.
 stall() {
   rm -f stalled

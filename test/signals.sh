@@ -5,21 +5,6 @@ set -eu
 
 hang='sleep 120 & echo $! > pid; wait'
 
-# Runs a command until it succeeds, for up to 30 seconds.
-eventually() {
-  for _ in $(seq 300); do
-    if "$@"; then return; fi
-    sleep 0.1
-  done
-  fail "never succeeded: $*"
-}
-
-expect_program_to_exit() {
-  code=0
-  wait "$program" || code=$?
-  [ "$code" = "$1" ] || fail "expected exit code $1, got $code: $(cat err)"
-}
-
 # Sends a signal once a command has begun to hang, and checks the exit code.
 interrupt() {
   "$PROGRAM" desk --date 2027-01-07 > out 2> err &
@@ -76,6 +61,18 @@ program=$!
 interrupt_print desk/access.sent err
 expect_text err 'interrupted; no corrections were sent to delivery'
 [ ! -e desk/delivery.sent ] || fail "an update was started after the signal"
+
+# An update is stopped even while nobody is reading what it has printed.
+new_desk
+set_command 'cat > access.sent' update "echo working; sleep 1; $hang"
+stall
+"$PROGRAM" desk --date 2027-01-07 > out 2> stalled 8>&- &
+program=$!
+eventually test -s desk/pid
+kill -TERM "$program"
+within_seconds 10 test ! -e "/proc/$(cat desk/pid)"
+drain_to err
+expect_program_to_exit 143
 
 # Even SIGKILL leaves no process, temporary file or lock.
 new_desk

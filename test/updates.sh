@@ -47,3 +47,16 @@ echo 'echo $$ > pid; exec sleep 60' > desk/update.sh
 expect_exit 4 --timeout 5s
 expect_text err 'the access update failed: it timed out'
 expect_ended desk/pid
+
+# The timeout holds even while nobody is reading what the update has printed.
+new_desk
+set_command 'cat > access.sent' update 'echo working; echo $$ > pid; exec sleep 60'
+stall
+"$PROGRAM" desk --date 2027-01-07 --timeout 3s > out 2> stalled 8>&- &
+program=$!
+eventually test -s desk/pid
+within_seconds 15 test ! -e "/proc/$(cat desk/pid)"
+drain_to err
+expect_program_to_exit 4
+expect_text err 'the access update failed: it timed out'
+expect_text err 'sent 1 correction to delivery'
