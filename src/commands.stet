@@ -32,6 +32,10 @@ fn Job.run(self, input: exec.Stdio, output: exec.Stdio) {
     last exec.run_streaming returned run and run.status is :exited(0) and run.complete
   }
 
+  // A print blocks the whole program, so no signal or timeout could stop the command meanwhile.
+  claim never uses Log
+  claim never uses Stdout
+
   options = exec.Start {
     input,
     output,

@@ -23,6 +23,10 @@ pub fn Run.compare(self) -> Batch {
   claim if succeeds { walk.each_subscriber returned _ }
   claim if succeeds { Producer.run never failed and Producer.run.calls.size == 3 }
 
+  // A print blocks the whole program, so no signal or timeout could stop the exports meanwhile.
+  claim never uses Log
+  claim never uses Stdout
+
   // It goes by the desk's own settings.
   claim if succeeds { result.removal_limit == @desk.removal_limit }
   claim before findings.of(_, used) {
