@@ -45,9 +45,11 @@ fn Job.run(self, input: exec.Stdio, output: exec.Stdio) {
     input_permit: exec.any_input(),
   }
 
+  // A write to this only makes its own task wait. If standard error is gone, the output is dropped.
+  stderr = Exec.standard_stream(:error)
   command = exec.any_program("/bin/sh", ["-c", @shell_line])
   ended = exec.run_streaming(command, options, @timeout, chunk => {
-    _ = Stderr.write(chunk)
+    if stderr is :ok(stream) { _ = Net.write(stream, chunk) }
   }) catch e {
     fail @failure("{e.reason}")
   }
