@@ -44,6 +44,30 @@ expect_exit 3 --timeout 30s
 expect_nothing_sent
 expect_text err 'the access export, line 5: subscriber 1 comes after 1005'
 
+# One export hangs, so the others wait on full pipes. The timeout names the one that hung.
+new_desk
+set_command 'cat billing.csv' billing 'yes 1,daily,2027-01-01,2027-01-31,,,active'
+set_command 'cat access.csv' access "trap 'sleep 0.3; exit' TERM; sleep 60 & echo \$! > pid; wait"
+set_command 'cat delivery.csv' delivery 'yes 1,daily,2027-01-01,2027-01-31,,'
+expect_exit 3 --timeout 3s
+expect_nothing_sent
+expect_text err 'the access export failed: it timed out'
+expect_ended desk/pid
+
+# An export exits, but has handed its output to another process, as ssh does to a shared connection.
+new_desk
+set_command 'cat access.csv' access \
+  'echo $$ > pid; until [ -e handed ]; do sleep 0.05; done; cat access.csv'
+timeout 20 "$PROGRAM" desk --date 2027-01-07 --timeout 5s > out 2> err &
+program=$!
+eventually test -s desk/pid
+exec 8> "/proc/$(cat desk/pid)/fd/1"
+touch desk/handed
+expect_program_to_exit 3
+exec 8>&-
+expect_nothing_sent
+expect_text err 'the access export failed: it timed out'
+
 # Today is the local date. These zones are 26 hours apart, so unpaid access that still needs
 # stopping in the first has already run out in the second.
 new_desk
