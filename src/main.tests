@@ -150,6 +150,30 @@ test "an export that outlasts the timeout prevents all corrections" {
   })
 }
 
+// Each export is far longer than a pipe holds, so the others can't finish while one hangs.
+test "wherever an export hangs, the timeout names that export, and comes on time" {
+  hung = each(Book.all)
+  lines_before_hang = each(0, 1, 5000, 10_000, 10_001)
+  is_slow_to_stop = each(false, true)
+  paid = DrawnRow { plan: :daily, term: (0, 3), hold: none, is_canceled: false }
+  reader = Reader { billing: paid, access: paid, delivery: paid, again: none, extra: none }
+  paper = Newspaper { readers: List.filled(10_000, reader), grace: 0 }
+  at_the_desk(() => {
+    set_up(paper, 0)
+    whole = model.with_count(paper.rows(hung))
+    text = whole.lines()[..lines_before_hang].map(line => "{line}\n").join("")
+    set_command(hung.name, Script {
+      steps: [:stdout(text), :sleep(24h)],
+      ignores_signals: is_slow_to_stop,
+    })
+
+    started = Clock.monotonic()
+    result = run_command("{arguments} --timeout 1m")
+    expect_nothing_sent(result, "the {hung} export failed: it timed out")
+    expect 1m <= Clock.monotonic() - started <= 1m + 5s
+  })
+}
+
 test "bad settings start no command" {
   at_the_desk(() => {
     (from, to) = each(
