@@ -27,7 +27,7 @@ fn Job.read_pipe(self, read_end: net.Conn) -> List<u8>? {
 
 // Runs the command to its end. It has a process tree of its own, so nothing that it starts can
 // outlive it. An `output` of :pipe is passed on to standard error, to keep it out of the report.
-fn Job.run(self, input: exec.Stdio, output: exec.Stdio) {
+fn Job.run(self, input: exec.Stdio, output: exec.Stdio, timeout: Duration) {
   claim if succeeds {
     last exec.run_streaming returned run and run.status is :exited(0) and run.complete
   }
@@ -48,7 +48,7 @@ fn Job.run(self, input: exec.Stdio, output: exec.Stdio) {
   // A write to this only makes its own task wait. If standard error is gone, the output is dropped.
   stderr = Exec.standard_stream(:error)
   command = exec.any_program("/bin/sh", ["-c", @shell_line])
-  ended = exec.run_streaming(command, options, @timeout, chunk => {
+  ended = exec.run_streaming(command, options, timeout, chunk => {
     if stderr is :ok(stream) { _ = Net.write(stream, chunk) }
   }) catch e {
     fail @failure("{e.reason}")
@@ -59,23 +59,31 @@ fn Job.run(self, input: exec.Stdio, output: exec.Stdio) {
 }
 
 // A command whose output is read as it's needed. A full pipe makes the command wait.
-pub type Producer { job: Job, read_end: net.Conn, write_end: net.Conn }
+//
+// Its timeout is kept by its reader. Commands that are read side by side all run out of time if one
+// hangs, and only the reader knows which one it was waiting for.
+pub type Producer { job: Job, deadline: MonotonicTime, read_end: net.Conn, write_end: net.Conn }
 
 pub fn Producer.new(take job: Job) -> Producer {
   (read_end, write_end) = job.make_pipe()
-  Producer { job, read_end, write_end }
+  Producer { deadline: Clock.monotonic() + job.timeout, job, read_end, write_end }
 }
 
-// Call this in one task and `next_chunk` in another. The write end stays open here until the
-// command has succeeded, so the output of one that fails never seems to have ended.
+// Call this in one task and `next_chunk` in another, and cancel this if that fails. The write end
+// stays open here until the command has succeeded, so the output of one that fails never seems to
+// have ended.
 pub fn Producer.run(self) {
   claim if succeeds { Job.run returned _ }
 
-  @job.run(:discard, :conn(@write_end.id()))
+  @job.run(:discard, :conn(@write_end.id()), forever)
   Net.close(@write_end)
 }
 
-pub fn Producer.next_chunk(self) -> List<u8>? { @job.read_pipe(@read_end) }
+pub fn Producer.next_chunk(self) -> List<u8>? {
+  tasks.limit_waits(@deadline - Clock.monotonic(), () => @job.read_pipe(@read_end)) catch e {
+    fail if Clock.monotonic() >= @deadline { @job.failure("it timed out") } else { e }
+  }
+}
 
 // Runs the command, and pipes it what `fill` writes. It has to read all of that, and succeed.
 pub fn Job.feed<E>(self, fill: fn(fn([u8]) fails CommandFailed) fails E | CommandFailed) {
@@ -88,7 +96,7 @@ pub fn Job.feed<E>(self, fill: fn(fn([u8]) fails CommandFailed) fails E | Comman
       Net.close(write_end)
     },
     () => {
-      @run(:conn(read_end.id()), :pipe)
+      @run(:conn(read_end.id()), :pipe, @timeout)
 
       // A write that fits in the pipe succeeds even if nobody reads it, so look at what's left.
       if @read_pipe(read_end) is not none { fail @failure("it didn't read all of its input") }
