@@ -35,6 +35,7 @@ new_desk
 set_command 'cat billing.csv' billing 'cat billing.csv; sleep 60 & echo $! > pid'
 expect_exit 3
 expect_nothing_sent
+expect_text err 'the billing export failed: it left a process running'
 expect_ended desk/pid
 
 # An export that never ends is stopped as soon as it goes out of order.

@@ -28,7 +28,16 @@ set_command 'cat > access.sent' update 'sleep 0.2'
 expect_exit 4
 expect_text err "the access update failed: it didn't read all of its input"
 
-# The remaining cases have more corrections than a pipe holds.
+# An update leaves a process behind, with or without its output.
+for redirect in '' '> /dev/null'; do
+  new_desk
+  set_command 'cat > access.sent' update "cat > access.sent; sleep 60 $redirect & echo \$! > pid"
+  expect_exit 4
+  expect_text err 'the access update failed: it left a process running'
+  expect_ended desk/pid
+done
+
+# The next cases have more corrections than a pipe holds.
 new_desk
 set_command 'cat billing.csv' billing \
   'seq -f %.0f,digital,2027-01-01,2027-01-31,,,active 2001 22000; echo END,20000'
