@@ -51,11 +51,12 @@ fn Job.run(self, input: exec.Stdio, output: exec.Stdio, timeout: Duration) {
   ended = exec.run_streaming(command, options, timeout, chunk => {
     if stderr is :ok(stream) { _ = Net.write(stream, chunk) }
   }) catch e {
-    fail @failure("{e.reason}")
+    fail @failure(
+      if e.reason is :output_incomplete { "it left a process running" } else { "{e.reason}" }
+    )
   }
 
   if ended.status is not :exited(0) { fail @failure("it ended with status {ended.code()}") }
-  if not ended.complete { fail @failure("it left a process running") }
 }
 
 // A command whose output is read as it's needed. A full pipe makes the command wait.
