@@ -59,6 +59,7 @@ fn Progress.accept(edit self, line: Line) {
   }
 
   claim if succeeds and line is :row(row) { @rows == old @rows + 1 and @latest == row.subscriber }
+  claim if succeeds and line is :count(stated) { @closing_count == stated }
   claim @closing_count == old @closing_count or line is :count(_)
 
   match line {
@@ -104,6 +105,22 @@ pub fn Export.next_row<E>(edit self, source: fn() -> List<u8>? fails E) -> Row? 
   // Each row that counts toward the closing count is handed over, so none is passed over unseen.
   claim if succeeds {
     @progress.rows == old @progress.rows + if result is none { 0 } else { 1 }
+  }
+
+  // The count doesn't close an export unless the end of its input comes next, and no line is
+  // excused from the checks.
+  claim if succeeds {
+    if result is none {
+      last Export.next_line returned :end_of_input
+    } else {
+      @progress.closing_count is none
+    }
+  }
+
+  claim if succeeds {
+    Export.next_line never failed
+      and Progress.accept never failed
+      and Progress.accept.calls.size == Export.next_line.calls.size
   }
 
   loop {
