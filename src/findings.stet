@@ -22,6 +22,15 @@ spec fn has_conflict(subscriber: Subscriber) -> Bool {
     or subscriber.delivery is :conflicting(_, _)
 }
 
+// Whether this entry's conflict, if it has one, is among the findings.
+spec fn lists_conflict(found: [Finding], system: System, entry: Entry) -> Bool {
+  if entry is :conflicting(first, second) {
+    found.has(:conflict(system, first, second))
+  } else {
+    true
+  }
+}
+
 // What the rules find when `own`, which is this service's entry, is set beside billing's.
 spec fn findings_for(
   service: Service,
@@ -41,12 +50,9 @@ spec fn findings_for(
 
 pub fn of(subscriber: Subscriber, rules: Policy) -> List<Finding> {
   // Every conflict goes to a person, and its subscriber gets no correction.
-  claim every system: System {
-    if subscriber.entry(system) is :conflicting(first, second) {
-      result.has(:conflict(system, first, second))
-        and result.all(finding => finding is not :correction(_))
-    }
-  }
+  claim lists_conflict(result, :billing, subscriber.billing)
+    and lists_conflict(result, :access, subscriber.access)
+    and lists_conflict(result, :delivery, subscriber.delivery)
 
   claim if has_conflict(subscriber) { result.all(finding => finding is :conflict(_, _, _)) }
 
