@@ -98,7 +98,7 @@ fn reconcile_folder(options: Options) -> Outcome {
   claim if options.dry_run { Job.feed never called }
 
   // A run that may send takes the lock before it reads anything that another could make stale.
-  claim before Run.compare(_) { options.dry_run or io.lock returned _ }
+  claim before Run.compare(_) { options.dry_run or io.lock(shared: false) returned _ }
 
   // The exit code tells the truth about what was sent.
   claim if result is :not_started | :nothing_sent { Job.feed never called }
