@@ -32,10 +32,6 @@ fn Job.run(self, input: exec.Stdio, output: exec.Stdio, timeout: Duration) {
     last exec.run_streaming returned run and run.status is :exited(0) and run.complete
   }
 
-  // A print blocks the whole program, so no signal or timeout could stop the command meanwhile.
-  claim never uses Log
-  claim never uses Stdout
-
   options = exec.Start {
     input,
     output,
@@ -89,6 +85,10 @@ pub fn Producer.next_chunk(self) -> List<u8>? {
 // Runs the command, and pipes it what `fill` writes. It has to read all of that, and succeed.
 pub fn Job.feed<E>(self, fill: fn(fn([u8]) fails CommandFailed) fails E | CommandFailed) {
   claim if succeeds { Job.run returned _ and Job.read_pipe returned none }
+
+  // A print blocks the whole program, so no signal or timeout could stop the command meanwhile.
+  claim never uses Log
+  claim never uses Stdout
 
   (read_end, write_end) = @make_pipe()
   _ = tasks.all(
