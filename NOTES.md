@@ -2,6 +2,16 @@
 
 ## Open questions for the owner
 SPEC.md leaves these open. Each is followed by what the program does today.
+- **Is it a removal when a `start` replaces a row that would have ended later?** No, so it's sent
+  whatever the limit. If billing has January, and access has only February to December, access gets
+  January and its grace, and loses the rest until billing shows it. The alternatives are to keep the
+  later last day, as a `change` does, or to ask a person.
+- **Should the days of grace be added before they begin?** They aren't. A service that ends on
+  billing's last day is left alone, so it lapses at midnight, and the reader is locked out until the
+  next run starts it again. Extending it beforehand would close that gap, but would also correct
+  readers who were about to renew.
+- **Should `--date` be allowed without `--dry-run`?** It is, so a mistyped year sends that day's
+  corrections, and only the removal limit stands in the way.
 - **Is billing always right?** It's taken to be, and is never corrected. A reader on one of the
   desk's plans who has no billing row is stopped, so a free subscription needs a billing row too.
 - **Is a move to a smaller plan a removal?** Only if it ends website access or delivery. A move from
@@ -15,12 +25,15 @@ SPEC.md leaves these open. Each is followed by what the program does today.
 
 ## Rules that must always hold
 1. If an export fails, lacks its closing count or goes out of order, nothing is sent to any system.
-2. A reader who has paid, or is in the grace period, never loses a service that their plan includes.
+2. No correction takes a service that their plan includes from a reader who has paid, or is in the
+   grace period.
 3. A paying reader who is locked out is let in, or goes to a person.
 4. No correction sends papers to a reader who is on a vacation hold.
 5. A subscriber with conflicting duplicates goes to a person, and gets no correction.
 6. If removals exceed the desk's limit, none of them is sent.
 7. A correction is only sent when it's needed, so once it's applied, it isn't sent again.
+8. A signal or a timeout stops a command, and a signal keeps the next update from starting, even if
+   nobody is reading what the program prints.
 
 ## Other rules
 What's owed:
@@ -52,7 +65,12 @@ Commands:
 - The first bad export stops the others, and then no report is printed.
 - Access is updated first, and then delivery, even if access failed. An update with no corrections
   isn't run. What an update prints goes to standard error.
+- The exports share one clock, since each waits for the others. A timeout names the one that was
+  being waited for. An update's time includes any wait for standard error's reader.
 - A command fails if it asks for the terminal, or leaves a process running for over a second.
 - SIGINT, SIGTERM and SIGHUP stop the commands and all that they started, by SIGTERM and then SIGKILL.
-  An update may be killed at once, so that it can't act on part of a batch.
+  An update may be killed at once, so that it can't act on part of a batch. The program then ends by
+  that signal, within 15 seconds even if it's stuck on a print. A signal in the instant before an
+  update starts interrupts that update.
+- desk.json can't be a link to a file outside the folder.
 - A dry run takes no lock, so it can run beside a real one.

@@ -75,9 +75,11 @@ For a run:
 - The rules are given the run's day, and the desk's days of grace, plans and limit.
 - No update is started until all three exports have closed that way, three export commands have
   exited with 0, and printing the report has succeeded. None is started in a dry run, and any other
-  run takes the lock before it starts the exports.
+  run takes an exclusive lock before it starts the exports.
 - Each stop that's recorded is counted, and if the count exceeds the limit, no line is made for one.
-  The limit holds back nothing else.
+  Every other correction is approved. That each approved one reaches its update is only tested.
+- The program makes no blocking print while a command is running. After the report or a message, it
+  starts no update until a wait has ended without being interrupted.
 - A run that ends as not started, or with nothing sent, has started no update. One that ends as done
   has tried both systems, unless it's a dry run, and each update that it started exited with 0.
 
