@@ -1,31 +1,15 @@
 # Notes
 
 ## Open questions for the owner
-SPEC.md leaves these open. Each is followed by what the program does today.
-- **Is it a removal when a `start` replaces a row that would have ended later?** No, so it's sent
-  whatever the limit. If billing has January, and access has only February to December, access gets
-  January and its grace, and loses the rest until billing shows it. The alternatives are to keep the
-  later last day, as a `change` does, or to ask a person.
-- **Should the days of grace be added before they begin?** They aren't. A service that ends on
-  billing's last day is left alone, so it lapses at midnight, and the reader is locked out until the
-  next run starts it again. Extending it beforehand would close that gap, but would also correct
-  readers who were about to renew.
-- **Should `--date` be allowed without `--dry-run`?** It is, so a mistyped year sends that day's
-  corrections, and only the removal limit stands in the way.
-- **Is billing always right?** It's taken to be, and is never corrected. A reader on one of the
-  desk's plans who has no billing row is stopped, so a free subscription needs a billing row too.
-- **Is a move to a smaller plan a removal?** Only if it ends website access or delivery. A move from
-  daily to Sunday delivery is a change, and the limit doesn't count it.
-- **Does the limit count readers or stops?** Stops, in both systems together, so a reader who loses
-  both counts twice.
-- **When removals exceed the limit, do the other corrections still go?** Yes, so that paying readers
-  aren't kept waiting.
-- **Does a vacation hold lengthen the paid term?** No. Billing's last day is taken to include any
-  credit.
+- **Does rule 2 cover a payment that no run has seen yet?** It's taken not to. A reader who renews
+  after the run on their last day owed, counting grace, may lapse at midnight until the next run
+  starts them again. Preventing that would mean giving every reader a day that isn't owed.
 
 ## Rules that must always hold
 1. If an export fails, lacks its closing count or goes out of order, nothing is sent to any system.
-2. No correction takes a service that their plan includes from a reader who has paid, or is in the
+2. If it's run every day and its corrections are applied, a reader who has paid or is in grace never
+   loses a running service that their plan includes, unless their case was listed for a person.
+   No correction takes a service that their plan includes from a reader who has paid, or is in the
    grace period.
 3. A paying reader who is locked out is let in, or goes to a person.
 4. No correction sends papers to a reader who is on a vacation hold.
@@ -34,20 +18,35 @@ SPEC.md leaves these open. Each is followed by what the program does today.
 7. A correction is only sent when it's needed, so once it's applied, it isn't sent again.
 8. A signal or a timeout stops a command, and a signal keeps the next update from starting, even if
    nobody is reading what the program prints.
+9. Only a `stop` takes days off the end of a row, whether that row is running or still to come.
+10. A run with `--date` sends nothing unless it has `--send`.
 
 ## Other rules
 What's owed:
+- Billing is always right, and is never corrected. A reader on one of the desk's plans who has no
+  billing row is stopped, so a free subscription needs a billing row too.
 - A reader is owed their plan's services from billing's first day through its last day, and for
   `grace_days` more unless they've canceled.
-- `start` is for a service that's owed and isn't running today. It runs through the last day owed.
-  It replaces any row that would have started later, even one that would have ended later.
+- `start` is for a service that's owed and isn't running today. It has billing's plan and first
+  day, and runs through the later of the last day owed and the last day of the row that it replaces,
+  whatever listed plan that row had, and even across a gap. If the extra days turn out not to be
+  owed, an ordinary `stop` ends them when they come.
 - `change` is for a running service that has the wrong plan, ends before billing's last day or lacks
-  billing's hold. It keeps the first day, and never brings the last day forward.
+  billing's hold. It's also for one whose last day is today or tomorrow, and is before the last day
+  owed. A row that lacks only days of grace, and ends after tomorrow, is left alone.
+- A `change` keeps the first day, and runs through the later of the last day owed and the row's own.
 - `stop` is for a service that's running today and isn't owed. A row that starts later, or that only
   ends too late, is left until that's so.
 - A term that begins in the future is started by the first run on or after its first day.
 - A hold pauses only delivery, and its past days are ignored. Delivery that isn't running isn't
   started during a hold.
+- A hold doesn't lengthen the term. Billing's last day includes any credit.
+
+What the limit counts:
+- It counts stops, in both systems together, so a reader who loses both counts twice.
+- A move to a smaller plan is a removal only where it ends website access or delivery. A move from
+  daily to Sunday delivery is a `change`.
+- When the limit is exceeded, the other corrections still go.
 
 What goes to a person:
 - Any two different rows for one subscriber in one export conflict, even consecutive terms. The
@@ -73,4 +72,6 @@ Commands:
   that signal, within 15 seconds even if it's stuck on a print. A signal in the instant before an
   update starts interrupts that update.
 - desk.json can't be a link to a file outside the folder.
+- `--date`, even with today's date, needs `--dry-run` or `--send`, and no run may have both. Otherwise
+  no command is run, no report is printed, and it exits with 2 and a message that names both.
 - A dry run takes no lock, so it can run beside a real one.
