@@ -16,8 +16,9 @@ For a person:
   1006 billing: conflicting duplicates (daily 2026-07-01 to 2027-06-30; sunday 2026-07-01 to 2027-06-30)
 ```
 
-Without `--dry-run`, it sends the corrections, and without `--date`, it goes by today's local date.
-Run it daily, soon after midnight. `--timeout 30m` limits each command's time.
+With no options, it goes by today's local date and sends the corrections. Run it that way daily, soon
+after midnight. `--dry-run` only lists them. `--date` needs either `--dry-run` or `--send`, which
+sends them as of that date. Giving both is refused. `--timeout 30m` limits each command's time.
 
 | Exit code | Meaning |
 |-|-|

@@ -31,9 +31,12 @@ const program = "who-gets-the-paper"
 data Options {
   folder: cli.File,   // the folder that has desk.json
   dry_run: Bool,      // list the corrections, but send none
-  date: time.Date?,   // judge as of this day, instead of today
+  send: Bool,         // send the corrections, which is the default without --date
+  date: time.Date?,   // judge as of this day, instead of today; needs --dry-run or --send
   timeout: Timeout?,  // stop any command that takes longer than this, such as 30m
 }
+  where not (dry_run and send), "give either --dry-run or --send, but not both",
+    date is none or dry_run or send, "--date needs either --dry-run or --send"
 
 Options is cli.Cli {
   folder as "FOLDER"
@@ -96,6 +99,7 @@ fn send_all(run: Run, batch: Batch) -> Bool {
 
 fn reconcile_folder(options: Options) -> Outcome {
   claim if options.dry_run { Job.feed never called }
+  claim if options.date is not none and not options.send { Job.feed never called }
 
   // A run that may send takes the lock before it reads anything that another could make stale.
   claim before Run.compare(_) { options.dry_run or io.lock(shared: false) returned _ }

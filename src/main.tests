@@ -16,7 +16,8 @@ const desk_json = `
   }
   `
 
-const arguments = "desk --date 2027-01-07"
+const arguments = "desk --date 2027-01-07 --send"
+const dry_run_arguments = "desk --date 2027-01-07 --dry-run"
 
 // Reader 1 has paid and gets nothing. Reader 2 has lapsed and gets everything.
 const billing =
@@ -92,15 +93,44 @@ test "if both systems' removals together exceed the limit, only the other correc
 
 test "a dry run lists the corrections and sends none" {
   at_the_desk(() => {
-    expect run_command("{arguments} --dry-run")
+    expect run_command(dry_run_arguments)
       == CommandResult { stdout: "Corrections:\n{starts}{stops}" }
     expect Exec.calls.size == 3
   })
 }
 
+fn expect_refusal(command_line: Str, message: Str) {
+  at_the_desk(() => {
+    stderr = "who-gets-the-paper: {message} (see --help)\n"
+    expect run_command(command_line) == CommandResult { exit_code: 2, stderr }
+    expect Exec.calls.is_empty()
+  })
+}
+
+test "a date, even today's, is refused without --dry-run or --send" {
+  date = each("2027-01-17", "{time.date(Clock.now())}")
+  expect_refusal("desk --date {date}", "--date needs either --dry-run or --send")
+}
+
+test "--dry-run with --send is refused, with or without a date" {
+  expect_refusal(
+    each("desk --dry-run --send", "desk --send --date 2027-01-07 --dry-run"),
+    "give either --dry-run or --send, but not both",
+  )
+}
+
+test "the daily run sends, with or without --send" {
+  at_the_desk(() => {
+    set_export("billing", "1,digital,1970-01-01,9999-12-31,,,active\nEND,1\n")
+    for name in ["access", "delivery"] { set_export(name, "END,0\n") }
+    expect run_command(each("desk", "desk --send")).exit_code == 0
+    expect sent_to("update-access") == "start,1,digital,1970-01-01,9999-12-31\nEND,1\n"
+  })
+}
+
 test "no update is run if there's nothing to correct" {
   at_the_desk(() => {
-    expect run_command("desk --date 2030-01-01") == CommandResult {} and Exec.calls.size == 3
+    expect run_command("desk --date 2030-01-01 --send") == CommandResult {} and Exec.calls.size == 3
   })
 }
 
@@ -194,7 +224,7 @@ test "while one run is sending, another is refused unless it's a dry run" {
     wait(1m)
     expect run_command(arguments)
       == CommandResult { exit_code: 2, stderr: "who-gets-the-paper: another run is using desk\n" }
-    expect run_command("{arguments} --dry-run").exit_code == 0
+    expect run_command(dry_run_arguments).exit_code == 0
     expect first.wait_for_exit(1h) == 0
     expect Exec.calls.count(words => words.has("update-access")) == 1
   })

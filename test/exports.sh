@@ -59,7 +59,7 @@ expect_ended desk/pid
 new_desk
 set_command 'cat access.csv' access \
   'echo $$ > pid; until [ -e handed ]; do sleep 0.05; done; cat access.csv'
-timeout 20 "$PROGRAM" desk --date 2027-01-07 --timeout 5s > out 2> err &
+timeout 20 "$PROGRAM" desk --date 2027-01-07 --send --timeout 5s > out 2> err &
 program=$!
 eventually test -s desk/pid
 exec 8> "/proc/$(cat desk/pid)/fd/1"

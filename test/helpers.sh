@@ -21,7 +21,7 @@ expect_exit() {
   expected_code=$1
   shift
   code=0
-  "$PROGRAM" desk --date 2027-01-07 "$@" > out 2> err &
+  "$PROGRAM" desk --date 2027-01-07 --send "$@" > out 2> err &
   echo $! > program.pid
   wait $! || code=$?
   [ "$code" = "$expected_code" ] || fail "expected exit code $expected_code, got $code: $(cat err)"

@@ -18,7 +18,7 @@ END_OF_TEXT
 # Nothing is sent if the report can't be written.
 new_desk
 code=0
-"$PROGRAM" desk --date 2027-01-07 > /dev/full 2> err || code=$?
+"$PROGRAM" desk --date 2027-01-07 --send > /dev/full 2> err || code=$?
 [ "$code" = 3 ] || fail "expected exit code 3 for a lost report, got $code: $(cat err)"
 expect_nothing_sent
 
@@ -61,7 +61,7 @@ expect_ended desk/pid
 new_desk
 set_command 'cat > access.sent' update 'echo working; echo $$ > pid; exec sleep 60'
 stall
-"$PROGRAM" desk --date 2027-01-07 --timeout 3s > out 2> stalled 8>&- &
+"$PROGRAM" desk --date 2027-01-07 --send --timeout 3s > out 2> stalled 8>&- &
 program=$!
 eventually test -s desk/pid
 within_seconds 15 test ! -e "/proc/$(cat desk/pid)"
