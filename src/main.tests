@@ -10,7 +10,11 @@ const desk_json = `
   {
     "grace_days": 14,
     "removal_limit": 2,
-    "plans": {"digital": ["access"], "daily": ["access", "delivery"]},
+    "plans": {
+      "digital": ["access"],
+      "sunday": ["access", "delivery"],
+      "daily": ["access", "delivery"]
+    },
     "exports": {"billing": "billing", "access": "access", "delivery": "delivery"},
     "updates": {"access": "update-access", "delivery": "update-delivery"}
   }
@@ -88,6 +92,41 @@ test "if both systems' removals together exceed the limit, only the other correc
       == "Corrections:\n{starts}Removals held for a person (2 found, limit 1):\n{stops}"
     expect sent_to("update-access") == "start,1,daily,2027-01-01,2027-02-14\nEND,1\n"
     expect sent_to("update-delivery") == "start,1,daily,2027-01-01,2027-02-14,,\nEND,1\n"
+  })
+}
+
+fn set_rows(name: Str, rows: [Text]) { set_export(name, model.with_count(rows)) }
+
+test "a start keeps the months of a later row, and isn't held back by a limit of 0" {
+  at_the_desk(() => {
+    write_file("desk/desk.json", desk_json.replace(`limit": 2`, `limit": 0`))
+    set_rows("billing", ["1,digital,2027-01-01,2027-01-31,,,active"])
+    set_rows("access", ["1,digital,2027-02-01,2027-12-31", "2,digital,2026-01-01,2027-12-31"])
+    set_rows("delivery", [])
+    result = run_command(arguments)
+    expect result.exit_code == 1
+    expect result.stdout.lines() == [
+      "Corrections:",
+      "  1 access: start (billing has digital 2027-01-01 to 2027-01-31; "
+        + "access has digital 2027-02-01 to 2027-12-31)",
+      "Removals held for a person (1 found, limit 0):",
+      "  2 access: stop (billing has nothing; access has digital 2026-01-01 to 2027-12-31)",
+    ]
+    expect sent_to("update-access") == "start,1,digital,2027-01-01,2027-12-31\nEND,1\n"
+  })
+}
+
+test "a start runs through the later of the last day owed and the replaced row's last day" {
+  at_the_desk(() => {
+    set_rows("billing", [
+      "1,daily,2027-01-01,2027-01-31,,,canceled",
+      "2,digital,2027-01-01,2027-01-31,,,active",
+    ])
+    set_rows("access", ["1,daily,2027-01-01,2027-01-31", "2,digital,2027-01-20,2027-02-05"])
+    set_rows("delivery", ["1,sunday,2027-06-01,2027-08-31,,"])
+    expect run_command(arguments).exit_code == 0
+    expect sent_to("update-delivery") == "start,1,daily,2027-01-01,2027-08-31,,\nEND,1\n"
+    expect sent_to("update-access") == "start,2,digital,2027-01-01,2027-02-14\nEND,1\n"
   })
 }
 

@@ -109,7 +109,15 @@ fn judge(service: Book, billed: Line?, current: Line?, grace: Grace) -> Ruling {
   if paused != [] and paused != away { return :ask("the vacation holds differ") }
 
   wanted = Line { plan: paid.plan, term: owed, hold: if away == [] { none } else { paid.hold } }
-  line = running else return if away.has(0) { :fine } else { :send("start", wanted) }
+  line = running else {
+    if away.has(0) { return :fine }
+    if current is some(later) and later.term.last > owed.last {
+      return :send("start", Line { ..wanted, term: Days { ..owed, last: later.term.last } })
+    }
+
+    return :send("start", wanted)
+  }
+
   if line.plan == paid.plan and line.term.last >= paid.term.last and paused == away { return :fine }
   :send("change", Line {
     ..wanted,

@@ -115,12 +115,13 @@ pub fn Policy.decide(self, service: Service, billed: Row?, current: Row?) -> Ver
       and row.term.last >= paid.term.last
   }
 
-  // It gives every day that's paid for or in grace. It gives no other, except that a change keeps
-  // the days that the service already had.
-  claim if result is :correct(action, row) and action != :stop {
+  // It gives every day that's paid for or in grace. It gives no other, except those up to the last
+  // day of the row that it replaces.
+  claim if result is :correct(:start | :change, row) {
     every day: Day {
       if day >= @today {
-        runs_on(day, row) == (@covers(day, billed) or (action == :change and runs_on(day, current)))
+        runs_on(day, row)
+          == (@covers(day, billed) or (current is some(was) and day <= was.term.last))
       }
     }
   }
@@ -129,8 +130,8 @@ pub fn Policy.decide(self, service: Service, billed: Row?, current: Row?) -> Ver
   claim if result is :correct(:start, row) { row.term.first == billed?.term.first }
   claim if result is :correct(:change, row) { row.term.first == current?.term.first }
 
-  // Only a stop ends a running service any sooner, and it names the row that's running.
-  claim if result is :correct(action, row) and current is some(was) and runs_on(@today, was) {
+  // Only a stop takes days off the end of a row, running or still to come, and it names that row.
+  claim if result is :correct(action, row) and current is some(was) {
     if action == :stop { row == was } else { row.term.last >= was.term.last }
   }
 
@@ -233,10 +234,14 @@ fn Policy.provide(self, service: Service, billed: Row, current: Row?) -> Verdict
   // The reader may have told only the carrier, so delivery's own hold is never overwritten.
   if current_hold is not none and current_hold != hold { return :refer(:holds_differ) }
 
+  // An earlier last day would be a removal that the desk's limit never counted.
+  last_owed = @last_owed_day(billed)
+  last = if current is some(row) { max(row.term.last, last_owed) } else { last_owed }
+
   wanted = Row {
     subscriber: billed.subscriber,
     plan: billed.plan,
-    term: Span { first: billed.term.first, last: @last_owed_day(billed) },
+    term: Span { first: billed.term.first, last },
     hold: if hold is none { none } else { billed.hold },
   }
 
@@ -245,9 +250,7 @@ fn Policy.provide(self, service: Service, billed: Row, current: Row?) -> Verdict
       return :leave
     }
 
-    // An earlier last day would be a removal that the desk's limit never counted.
-    term = Span { first: row.term.first, last: max(row.term.last, wanted.term.last) }
-    return :correct(:change, Row { ..wanted, term })
+    return :correct(:change, Row { ..wanted, term: Span { first: row.term.first, last } })
   }
 
   is_away = hold is some(days) and days.has(@today)

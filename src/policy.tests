@@ -25,6 +25,21 @@ test "a paying reader who is locked out is started, through the grace period" {
     == :correct(:start, row("daily", 100, 214))
 }
 
+test "a start keeps a later row's last day, whatever its plan, and even across a gap" {
+  last = each(215, 300, last_day)
+  later = row(each("daily", "sunday", "digital"), each(101, last), last)
+  expect desk.decide(each(Service.all), row("daily", 50, 200), later)
+    == :correct(:start, row("daily", 50, last))
+}
+
+test "the days that a start kept are ended by a stop, once they come and aren't owed" {
+  billed = row("daily", 50, 200)
+  started = row("daily", 50, 400)
+  expect desk.decide(:access, billed, row("daily", 300, 400)) == :correct(:start, started)
+  expect Policy { ..desk, today: 214 }.decide(:access, billed, started) == :leave
+  expect Policy { ..desk, today: 215 }.decide(:access, billed, started) == :correct(:stop, started)
+}
+
 test "a term with no end stays that way" {
   lifetime = row("daily", 0, last_day)
   expect desk.decide(:access, lifetime, none) == :correct(:start, lifetime)
