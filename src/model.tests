@@ -118,7 +118,9 @@ fn judge(service: Book, billed: Line?, current: Line?, grace: Grace) -> Ruling {
     return :send("start", wanted)
   }
 
-  if line.plan == paid.plan and line.term.last >= paid.term.last and paused == away { return :fine }
+  agrees = line.plan == paid.plan and line.term.last >= paid.term.last and paused == away
+  is_about_to_lapse = line.term.last is 0 | 1 and line.term.last < owed.last
+  if agrees and not is_about_to_lapse { return :fine }
   :send("change", Line {
     ..wanted,
     term: Days { ..line.term, last: max(line.term.last, owed.last) },

@@ -89,13 +89,16 @@ pub spec fn Policy.has_doubt(
   }
 }
 
-// Whether the service's row has the billed plan, lasts through the paid term and has the right
-// hold.
+// Whether the service's row has the billed plan, lasts through the paid term, isn't about to run
+// out before its grace does, and has the right hold.
 spec fn Policy.is_up_to_date(self, service: Service, billed: Row?, current: Row?) -> Bool {
   billed is some(paid)
     and current is some(row)
     and row.plan == paid.plan
     and row.term.last >= paid.term.last
+    and (row.term.last > @today + 1
+      or row.term.last == last_day
+      or not @covers(row.term.last + 1, paid))
     and every day: Day {
       day < @today or hold_agrees_on(day, service, billed, current)
     }
@@ -226,6 +229,13 @@ fn Policy.stop_if_running(self, current: Row?) -> Verdict {
   if current is some(row) and row.term.has(@today) { :correct(:stop, row) } else { :leave }
 }
 
+// Most readers renew, so the days of grace are only added once a service ends today or tomorrow.
+// Tomorrow counts so that one failed run does no harm.
+fn Policy.ends_too_soon(self, billed: Row, running: Row) -> Bool {
+  last = running.term.last
+  last < billed.term.last or (last <= @today + 1 and last < @last_owed_day(billed))
+}
+
 // Decides for a reader who is owed this service today.
 fn Policy.provide(self, service: Service, billed: Row, current: Row?) -> Verdict {
   hold = if service == :delivery { @remaining_hold(billed) } else { none }
@@ -246,7 +256,7 @@ fn Policy.provide(self, service: Service, billed: Row, current: Row?) -> Verdict
   }
 
   if current is some(row) and row.term.has(@today) {
-    if row.plan == billed.plan and row.term.last >= billed.term.last and current_hold == hold {
+    if row.plan == billed.plan and not @ends_too_soon(billed, row) and current_hold == hold {
       return :leave
     }
 

@@ -62,6 +62,34 @@ test "a service lasts through the last day of grace, and no longer" {
   expect desk.decide(:access, row("daily", 0, 85), row("daily", 0, 99)) == :leave
 }
 
+test "grace is added to a service that ends today or tomorrow, even partway through the grace" {
+  paid_through = each(88, 95, 100)
+  running = row("daily", 0, each(100, 101))
+  expect desk.decide(each(Service.all), row("daily", 50, paid_through), running)
+    == :correct(:change, row("daily", 0, paid_through + 14))
+}
+
+test "a service that lacks only grace, and ends after tomorrow, is left alone" {
+  billed = row("daily", 50, each(95, 102))
+  expect desk.decide(each(Service.all), billed, row("daily", 0, 102)) == :leave
+}
+
+test "a service that's about to end is left alone if no later day is owed" {
+  last = each(100, 101)
+  running = row("daily", 0, last)
+  expect desk.decide(:access, row("daily", 0, last - 14), running) == :leave
+  expect desk.decide(:access, Row { ..running, is_canceled: true }, running) == :leave
+  expect Policy { ..desk, grace_days: 0 }.decide(:access, running, running) == :leave
+}
+
+test "grace stops at the end of the calendar" {
+  eve = Policy { ..desk, today: last_day - 1 }
+  almost = row("daily", 0, last_day - 1)
+  lifetime = row("daily", 0, last_day)
+  expect eve.decide(:access, almost, almost) == :correct(:change, lifetime)
+  expect each(eve, Policy { ..desk, today: last_day }).decide(:access, lifetime, lifetime) == :leave
+}
+
 test "a reader who canceled gets what they paid for, and no grace" {
   running = row("daily", 0, 500)
   expect desk.decide(:access, Row { ..row("daily", 0, 100), is_canceled: true }, running) == :leave
