@@ -279,3 +279,23 @@ pub proof fn one_correction_is_enough(
     :leave | :refer(_) => true
   }
 }
+
+// Unless it goes to a person, a running service is left running on each of the next two days on
+// which it's owed. So the next run always finds it running, even if the one in between has failed.
+pub proof fn no_service_lapses_between_runs(
+  policy: Policy,
+  service: Service,
+  billed: Row?,
+  current: Row,
+  day: Day,
+) {
+  require runs_on(policy.today, current)
+  require policy.today <= day <= policy.today + 2
+  require Policy { ..policy, today: day }.owes(service, billed)
+
+  claim match policy.decide(service, billed, current) {
+    :leave => runs_on(day, current)
+    :correct(action, row) => action != :stop and runs_on(day, row)
+    :refer(_) => true
+  }
+}
