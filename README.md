@@ -58,12 +58,17 @@ For one subscriber's rows, on any day and with any settings:
   Nobody is stopped whose term is still to come, or who is paid up on a plan that the desk doesn't
   list. A row on an unlisted plan is never stopped or replaced before it has run out.
 - A start or a change gives the billed plan. From today on, it gives every day that's paid for or in
-  grace, and no other, except that a change keeps the days that the service had.
+  grace, and every day up to the end of the row that it replaces, and no other. So only a stop takes
+  days off the end of a row, whether it's running or still to come.
+- Unless it goes to a person, a service that's running today, with any correction applied, runs on
+  each of the next two days that today's billing row pays for or gives grace for. So it doesn't lapse
+  on those days, even if tomorrow's run fails.
 - A start or a change keeps every remaining day of a vacation hold, and adds no hold but billing's.
 - A case goes to a person exactly if NOTES.md gives a reason, and the reason that's named is true.
   Otherwise a service that's owed and isn't running is started, unless it's delivery during a hold.
   A running one is stopped if it isn't owed, and changed if it has the wrong plan, an early end or a
-  missing hold. Nothing else is corrected.
+  missing hold. An end is early if it's before billing's last day, or is today or tomorrow with days
+  of grace still to follow. Nothing else is corrected.
 - Once a correction is applied, another run that day finds nothing more for that service.
 - Any of a subscriber's rows in one export that differ make a conflict. A conflict is a case for a
   person, and its subscriber gets no correction. Otherwise each service is judged once, on its own row.
@@ -77,7 +82,9 @@ For a run:
 - No update is started until all three exports have closed that way, three export commands have
   exited with 0, and printing the report has succeeded. None is started in a dry run, and any other
   run takes an exclusive lock before it starts the exports.
-- Each stop that's recorded is counted, and if the count exceeds the limit, no line is made for one.
+- With `--date`, no update is started without `--send`. That rests on a rule about the options, which
+  is checked each time they're read.
+ is counted, and if the count exceeds the limit, no line is made for one.
   Every other correction is approved. That each approved one reaches its update is only tested.
 - The program makes no blocking print while a command is running. After the report or a message, it
   starts no update until a wait has ended without being interrupted.
@@ -93,7 +100,8 @@ Stet's own libraries on trust.
   temporary file, the report, and which exit code a finished run gets. Generated newspapers go through
   the whole program, with removals below, at and above the limit, and are compared with the plain
   version in src/model.tests. They're also run again with their corrections applied, and with one
-  export damaged.
+  export damaged. One reader is followed through 25 daily runs, with each in turn failing.
+- **The options:** reading them, and the message and exit code when they're refused.
 - **Processes:** pipes, timeouts, signals, and that the lock is held until the run ends. These run
   against simulated faults and overlapping runs in src/main.tests, and against real processes in test/.
 - **That the exports aren't loaded whole.** test/large.sh and test/memory.sh pipe millions of rows
