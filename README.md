@@ -82,9 +82,8 @@ For a run:
 - No update is started until all three exports have closed that way, three export commands have
   exited with 0, and printing the report has succeeded. None is started in a dry run, and any other
   run takes an exclusive lock before it starts the exports.
-- With `--date`, no update is started without `--send`. That rests on a rule about the options, which
-  is checked each time they're read.
- is counted, and if the count exceeds the limit, no line is made for one.
+- With `--date`, no update is started without `--send`.
+- Each stop that's recorded is counted, and if the count exceeds the limit, no line is made for one.
   Every other correction is approved. That each approved one reaches its update is only tested.
 - The program makes no blocking print while a command is running. After the report or a message, it
   starts no update until a wait has ended without being interrupted.

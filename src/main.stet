@@ -35,8 +35,6 @@ data Options {
   date: time.Date?,   // judge as of this day, instead of today; needs --dry-run or --send
   timeout: Timeout?,  // stop any command that takes longer than this, such as 30m
 }
-  where not (dry_run and send), "give either --dry-run or --send, but not both",
-    date is none or dry_run or send, "--date needs either --dry-run or --send"
 
 Options is cli.Cli {
   folder as "FOLDER"
@@ -55,6 +53,13 @@ table Outcome   | exit_code: u8 {
 }
 
 fn say(message: Str) { io.print_error("{program}: {message}") }
+
+// Returns what's wrong, if the options don't make it clear whether to send.
+fn Options.refusal(self) -> Text? {
+  if @dry_run and @send { return "give either --dry-run or --send, but not both" }
+  if @date is none or @dry_run or @send { return none }
+  "--date needs either --dry-run or --send"
+}
 
 fn prepare(options: Options) -> Run {
   folder = options.folder.path()
@@ -110,6 +115,11 @@ fn reconcile_folder(options: Options) -> Outcome {
     Job.feed never failed
       and Batch.send(service: Service.access) returned _
       and Batch.send(service: Service.delivery) returned _
+  }
+
+  if options.refusal() is some(reason) {
+    say(reason)
+    return :not_started
   }
 
   run = prepare(options) catch e {

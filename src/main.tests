@@ -246,7 +246,7 @@ test "a dry run lists the corrections and sends none" {
 
 fn expect_refusal(command_line: Str, message: Str) {
   at_the_desk(() => {
-    stderr = "who-gets-the-paper: {message} (see --help)\n"
+    stderr = "who-gets-the-paper: {message}\n"
     expect run_command(command_line) == CommandResult { exit_code: 2, stderr }
     expect Exec.calls.is_empty()
   })
