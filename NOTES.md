@@ -1,16 +1,12 @@
 # Notes
 
-## Open questions for the owner
-- **Does rule 2 cover a payment that no run has seen yet?** It's taken not to. A reader who renews
-  after the run on their last day owed, counting grace, may lapse at midnight until the next run
-  starts them again. Preventing that would mean giving every reader a day that isn't owed.
-
 ## Rules that must always hold
 1. If an export fails, lacks its closing count or goes out of order, nothing is sent to any system.
 2. If it's run every day and its corrections are applied, a reader who has paid or is in grace never
    loses a running service that their plan includes, unless their case was listed for a person.
    No correction takes a service that their plan includes from a reader who has paid, or is in the
-   grace period.
+   grace period. This doesn't cover a payment that no run has seen: a reader who renews after the run
+   on their last day owed may lapse at midnight, until the next run.
 3. A paying reader who is locked out is let in, or goes to a person.
 4. No correction sends papers to a reader who is on a vacation hold.
 5. A subscriber with conflicting duplicates goes to a person, and gets no correction.
@@ -20,26 +16,38 @@
    nobody is reading what the program prints.
 9. Only a `stop` takes days off the end of a row, whether that row is running or still to come.
 10. A run with `--date` sends nothing unless it has `--send`.
+11. Paying ahead never costs a reader a service: adding a term that begins after today never causes a
+    `stop` for them.
+12. The order of a reader's billing rows never changes what's sent, or whether they go to a person.
+13. A reader with only one term is judged and reported the same way with or without `renewals`.
 
 ## Other rules
 What's owed:
 - Billing is always right, and is never corrected. A reader on one of the desk's plans who has no
   billing row is stopped, so a free subscription needs a billing row too.
-- A reader is owed their plan's services from billing's first day through its last day, and for
-  `grace_days` more unless they've canceled.
-- `start` is for a service that's owed and isn't running today. It has billing's plan and first
+- With `"renewals": true`, billing may list any number of terms for a reader, in any order.
+- Each day belongs to the latest term that has begun by then. That term's services are owed through
+  its last day, and for `grace_days` more unless it's canceled. So grace ends when the next term begins.
+- The *current term* is today's, if it's paid for or in grace today. Otherwise it's the next to come,
+  or failing that the last.
+- A service that's owed today has a *stretch*: the unbroken days on which it's owed, across terms and
+  grace. The stretch's end is the *last day owed*.
+- `start` is for a service that's owed and isn't running today. It has the current term's plan and first
   day, and runs through the later of the last day owed and the last day of the row that it replaces,
   whatever listed plan that row had, and even across a gap. If the extra days turn out not to be
   owed, an ordinary `stop` ends them when they come.
-- `change` is for a running service that has the wrong plan, ends before billing's last day or lacks
-  billing's hold. It's also for one whose last day is today or tomorrow, and is before the last day
-  owed. A row that lacks only days of grace, and ends after tomorrow, is left alone.
+- `change` is for a running service that has the wrong plan, ends before the stretch's last term does
+  or lacks billing's hold. It's also for one whose last day is today or tomorrow, and is before the last
+  day owed. A row that lacks only days of grace, and ends after tomorrow, is left alone.
 - A `change` keeps the first day, and runs through the later of the last day owed and the row's own.
+  It has the current term's plan, so a new plan arrives by a `change` on its own first day.
 - `stop` is for a service that's running today and isn't owed. A row that starts later, or that only
   ends too late, is left until that's so.
 - A term that begins in the future is started by the first run on or after its first day.
 - A hold pauses only delivery, and its past days are ignored. Delivery that isn't running isn't
   started during a hold.
+- A hold on any term counts, even a past term. Those that aren't over are joined where they overlap
+  or have no day between them. If one hold results, it's billing's hold.
 - A hold doesn't lengthen the term. Billing's last day includes any credit.
 
 What the limit counts:
@@ -51,11 +59,21 @@ What the limit counts:
 What goes to a person:
 - Any two different rows for one subscriber in one export conflict, even consecutive terms. The
   report shows the first two. Identical rows count as one, except in the closing count.
+- But with `renewals`, two different billing rows conflict only if their terms share a day, even a past
+  one. The report takes the first row that conflicts with an earlier one, and shows the first row that
+  it conflicts with, and then it.
 - A plan that desk.json doesn't list, unless its row has run out. So a staff pass is never stopped.
-  A billing row only runs out after its days of grace.
-- A service that's running before billing's term begins.
-- A hold in delivery that billing lacks or dates differently, if the reader is owed delivery.
+  A billing row only runs out after its days of grace, or when the next term begins. This is the first
+  reason given: the service's own plan, or else billing's earliest.
+- A running service that isn't owed today, if a term to come includes it. If the current term is still
+  to come, any running service, whatever that term includes.
+- A hold in delivery that billing lacks or dates differently, or several holds in billing that don't
+  join, if the reader is owed delivery today.
 - A conflict holds back both services' corrections. The other cases hold back only their own.
+
+The report:
+- After "billing has" come the current term, all later terms, and any earlier one whose hold isn't
+  over, in date order and joined by ", then ".
 
 Commands:
 - A row that can't be read, or is over 1 MiB, makes its export bad. Blank lines are skipped, and a
