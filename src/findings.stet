@@ -3,8 +3,8 @@ import ./policy { Action, Doubt, Policy, Service }
 import ./rows { Row, System }
 import ./walk { Entry, Subscriber }
 
-// The two rows that were compared, which the report shows as evidence.
-pub data Comparison { subscriber: u64, service: Service, billed: Row?, current: Row? }
+// The rows that were compared, which the report shows as evidence.
+pub data Comparison { subscriber: u64, service: Service, billed: List<Row>, current: Row? }
 
 pub data Correction { compared: Comparison, action: Action, row: Row }
 
@@ -38,7 +38,7 @@ spec fn findings_for(
   subscriber: Subscriber,
   rules: Policy,
 ) -> [Finding] {
-  billed: Row? = if subscriber.billing is :one(row) { row } else { none }
+  billed: List<Row> = if subscriber.billing is :one(row) { [row] } else { [] }
   current: Row? = if own is :one(row) { row } else { none }
   compared = Comparison { subscriber: subscriber.number, service, billed, current }
   match rules.decide(service, billed, current) {
@@ -77,7 +77,7 @@ pub fn of(subscriber: Subscriber, rules: Policy) -> List<Finding> {
     compared = Comparison {
       subscriber: subscriber.number,
       service,
-      billed: only_row(subscriber.billing),
+      billed: if only_row(subscriber.billing) is some(row) { [row] } else { [] },
       current: only_row(subscriber.entry(service.system)),
     }
 

@@ -17,7 +17,7 @@ test "each service is compared with billing on its own" {
     delivery: :one(staff),
   }
 
-  access = Comparison { subscriber: 1, service: :access, billed: daily, current: none }
+  access = Comparison { subscriber: 1, service: :access, billed: [daily], current: none }
   expect of(subscriber, rules) == [
     :correction(Correction { compared: access, action: :start, row: daily }),
     :doubt(Comparison { ..access, service: :delivery, current: staff }, :unknown_plan("staff")),

@@ -24,8 +24,23 @@ pub type Verdict = leave | correct(Action, Row) | refer(Doubt)
 // This is 9999-12-31, which billing systems use for a term with no end.
 const last_day = 2_932_896
 
-fn Policy.last_owed_day(self, billed: Row) -> Day {
-  if billed.is_canceled { billed.term.last } else { min(billed.term.last + @grace_days, last_day) }
+// Returns the last day that the term at this position pays for or gives grace for.
+fn Policy.last_owed_day(self, billed: [Row], at: Size) -> Day {
+  paid = billed[at]
+  if paid.is_canceled { return paid.term.last }
+  grace_limit = if billed.get(at + 1) is some(next) { next.term.first - 1 } else { last_day }
+  min(paid.term.last + @grace_days, grace_limit)
+}
+
+// Returns how many terms have run out, grace and all. Any that comes next is the current term.
+fn Policy.count_expired(self, billed: [Row]) -> Size {
+  var count = 0
+  while count < billed.size and @last_owed_day(billed, count) < @today { count += 1 }
+  count
+}
+
+fn Policy.includes(self, service: Service, paid: Row) -> Bool {
+  @plans.get(paid.plan) is some(included) and included.has(service)
 }
 
 // Returns the part of a row's hold that isn't past. Systems may disagree about the rest.
@@ -34,19 +49,38 @@ fn Policy.remaining_hold(self, row: Row) -> Span? {
   if hold.last < @today { none } else { Span { first: max(hold.first, @today), last: hold.last } }
 }
 
-// Whether the reader has paid for this day, or is in the grace period on it, whatever their plan.
-spec fn Policy.covers(self, day: Day, billed: Row?) -> Bool {
-  account = billed else return false
-  days_late = day - account.term.last
-  account.term.first <= day
-    and (days_late <= 0 or (days_late <= @grace_days and not account.is_canceled))
+// Whether each term ends before any later one begins.
+pub spec fn is_in_date_order(billed: [Row]) -> Bool {
+  every later in 0..billed.size {
+    every earlier in 0..later { billed[earlier].term.last < billed[later].term.first }
+  }
 }
 
-// Whether the reader has paid for this service today, or is in the grace period for it.
-pub spec fn Policy.owes(self, service: Service, billed: Row?) -> Bool {
-  account = billed else return false
-  included = @plans.get(account.plan) else return false
-  included.has(service) and @covers(@today, account)
+// Whether `paid` is the latest term that has begun by this day, and pays for it or gives it grace.
+spec fn Policy.covers(self, day: Int, paid: Row, billed: [Row]) -> Bool {
+  days_late = day - paid.term.last
+  paid.term.first <= day
+    and (days_late <= 0 or (days_late <= @grace_days and not paid.is_canceled))
+    and every other in billed { not (paid.term.first < other.term.first <= day) }
+}
+
+spec fn Policy.entitles(self, paid: Row, service: Service) -> Bool {
+  included = @plans.get(paid.plan) else return false
+  included.has(service)
+}
+
+// Whether the reader has paid for this service on this day, or is in the grace period for it.
+spec fn Policy.owes_on(self, day: Int, service: Service, billed: [Row]) -> Bool {
+  any paid in billed { @covers(day, paid, billed) and @entitles(paid, service) }
+}
+
+pub spec fn Policy.owes(self, service: Service, billed: [Row]) -> Bool {
+  @owes_on(@today, service, billed)
+}
+
+// Whether it's owed without a break from today through this day.
+spec fn Policy.owes_through(self, last: Int, service: Service, billed: [Row]) -> Bool {
+  every day in @today..=last { @owes_on(day, service, billed) }
 }
 
 spec fn runs_on(day: Day, row: Row?) -> Bool {
@@ -57,14 +91,25 @@ spec fn is_held_on(day: Day, row: Row?) -> Bool {
   row is some(found) and found.hold is some(hold) and hold.first <= day <= hold.last
 }
 
-// Whether billing shows a term that's paid for or in grace today, or that's still to come.
-spec fn Policy.has_account(self, billed: Row?) -> Bool {
-  @covers(@today, billed) or (billed is some(account) and account.term.first > @today)
+// Whether billing has the reader on hold on this day.
+spec fn Policy.is_away_on(self, day: Day, billed: [Row]) -> Bool {
+  any paid in billed { @covers(@today, paid, billed) and is_held_on(day, paid) }
+}
+
+// Whether this term is paid for or in grace today, or is still to come.
+spec fn Policy.is_live(self, paid: Row, billed: [Row]) -> Bool {
+  @covers(@today, paid, billed) or paid.term.first > @today
 }
 
 // Whether the service's system has a hold on this day if, and only if, it should.
-spec fn hold_agrees_on(day: Day, service: Service, billed: Row?, current: Row?) -> Bool {
-  is_held_on(day, current) == (service == :delivery and is_held_on(day, billed))
+spec fn Policy.hold_agrees_on(
+  self,
+  day: Day,
+  service: Service,
+  billed: [Row],
+  current: Row?,
+) -> Bool {
+  is_held_on(day, current) == (service == :delivery and @is_away_on(day, billed))
 }
 
 // Whether the rows give this reason to ask a person. NOTES.md lists the reasons.
@@ -72,65 +117,82 @@ pub spec fn Policy.has_doubt(
   self,
   doubt: Doubt,
   service: Service,
-  billed: Row?,
+  billed: [Row],
   current: Row?,
 ) -> Bool {
   match doubt {
     :unknown_plan(plan) => not @plans.has(plan)
       and ((current is some(row) and row.plan == plan and row.term.last >= @today)
-        or (billed is some(account) and account.plan == plan and @has_account(account)))
-    :runs_before_term =>
-      runs_on(@today, current) and billed is some(account) and account.term.first > @today
+        or any paid in billed { paid.plan == plan and @is_live(paid, billed) })
+    :runs_before_term => runs_on(@today, current)
+      and not @owes(service, billed)
+      and any later in billed {
+        later.term.first > @today
+          and (@entitles(later, service)
+            or every paid in billed { not @covers(@today, paid, billed) })
+      }
     :holds_differ => @owes(service, billed)
       and (any day: Day { day >= @today and is_held_on(day, current) })
       and (any day: Day {
-        day >= @today and not hold_agrees_on(day, service, billed, current)
+        day >= @today and not @hold_agrees_on(day, service, billed, current)
       })
   }
 }
 
-// Whether the service's row has the billed plan, lasts through the paid term, isn't about to run
-// out before its grace does, and has the right hold.
-spec fn Policy.is_up_to_date(self, service: Service, billed: Row?, current: Row?) -> Bool {
-  billed is some(paid)
-    and current is some(row)
-    and row.plan == paid.plan
-    and row.term.last >= paid.term.last
+// Whether the service's row has today's plan, lasts through every term of the stretch, isn't about
+// to run out before its grace does, and has the right hold.
+spec fn Policy.is_up_to_date(self, service: Service, billed: [Row], current: Row?) -> Bool {
+  current is some(row)
+    and (every paid in billed {
+      if @covers(@today, paid, billed) { row.plan == paid.plan }
+    })
+    and (every paid in billed {
+      if @owes_through(paid.term.last, service, billed) { row.term.last >= paid.term.last }
+    })
     and (row.term.last > @today + 1
       or row.term.last == last_day
-      or not @covers(row.term.last + 1, paid))
+      or not @owes_through(row.term.last + 1, service, billed))
     and every day: Day {
-      day < @today or hold_agrees_on(day, service, billed, current)
+      day < @today or @hold_agrees_on(day, service, billed, current)
     }
 }
 
-// `billed` is the reader's row in billing, and `current` is their row in the service's own system.
-pub fn Policy.decide(self, service: Service, billed: Row?, current: Row?) -> Verdict {
+// `billed` is the reader's terms in billing, and `current` is their row in the service's own
+// system.
+pub fn Policy.decide(self, service: Service, billed: [Row], current: Row?) -> Verdict {
+  proved require is_in_date_order(billed)
+
   // A service that's owed is never stopped, and no other is started or changed.
   claim if result is :correct(action, _) { (action != :stop) == @owes(service, billed) }
 
-  // A start or a change gives the billed plan, from today through all that was paid for.
+  // A start or a change runs today, on the plan of today's term.
   claim if result is :correct(:start | :change, row) {
-    billed is some(paid)
-      and row.subscriber == paid.subscriber
-      and row.plan == paid.plan
-      and runs_on(@today, row)
-      and row.term.last >= paid.term.last
-  }
-
-  // It gives every day that's paid for or in grace. It gives no other, except those up to the last
-  // day of the row that it replaces.
-  claim if result is :correct(:start | :change, row) {
-    every day: Day {
-      if day >= @today {
-        runs_on(day, row)
-          == (@covers(day, billed) or (current is some(was) and day <= was.term.last))
+    runs_on(@today, row) and every paid in billed {
+      if @covers(@today, paid, billed) {
+        row.subscriber == paid.subscriber and row.plan == paid.plan
       }
     }
   }
 
-  // A start has billing's first day, and a change keeps the service's own.
-  claim if result is :correct(:start, row) { row.term.first == billed?.term.first }
+  // It gives every day of the unbroken stretch that's paid for or in grace. It gives no other,
+  // except those up to the last day of the row that it replaces.
+  claim if result is :correct(:start | :change, row) {
+    every day: Day {
+      if day >= @today {
+        runs_on(day, row)
+          == (@owes_through(day, service, billed)
+            or (current is some(was) and day <= was.term.last))
+      }
+    }
+  }
+
+  // A start has the first day of today's term, and a change keeps the service's own.
+  claim if result is :correct(:start, row) {
+    every paid in billed {
+      if @covers(@today, paid, billed) { row.term.first == paid.term.first }
+    }
+  }
+
   claim if result is :correct(:change, row) { row.term.first == current?.term.first }
 
   // Only a stop takes days off the end of a row, running or still to come, and it names that row.
@@ -143,7 +205,7 @@ pub fn Policy.decide(self, service: Service, billed: Row?, current: Row?) -> Ver
   // A reader who is locked out is never left so, unless they asked for no papers today.
   claim if result is :leave and @owes(service, billed) {
     (runs_on(@today, current) and not is_held_on(@today, current))
-      or (service == :delivery and is_held_on(@today, billed))
+      or (service == :delivery and @is_away_on(@today, billed))
   }
 
   // Nor is a service left running if it isn't owed.
@@ -152,7 +214,7 @@ pub fn Policy.decide(self, service: Service, billed: Row?, current: Row?) -> Ver
   // No correction sends a paper on a day that either system has on hold.
   claim if service == :delivery and result is :correct(:start | :change, row) {
     every day: Day {
-      if day >= @today and (is_held_on(day, billed) or is_held_on(day, current)) {
+      if day >= @today and (@is_away_on(day, billed) or is_held_on(day, current)) {
         is_held_on(day, row)
       }
     }
@@ -160,12 +222,14 @@ pub fn Policy.decide(self, service: Service, billed: Row?, current: Row?) -> Ver
 
   // No correction holds back a service on a day that the reader didn't ask for.
   claim if result is :correct(:start | :change, row) {
-    row.hold is none or (service == :delivery and row.hold == billed?.hold)
+    every day: Day {
+      if is_held_on(day, row) { service == :delivery and @is_away_on(day, billed) }
+    }
   }
 
   // A start is only for a service that isn't running, and never comes during a hold.
   claim if result is :correct(:start, _) {
-    not runs_on(@today, current) and not (service == :delivery and is_held_on(@today, billed))
+    not runs_on(@today, current) and not (service == :delivery and @is_away_on(@today, billed))
   }
 
   // A change is only for a running service that's out of date, and no such service is left alone.
@@ -184,18 +248,22 @@ pub fn Policy.decide(self, service: Service, billed: Row?, current: Row?) -> Ver
   }
 
   // The next three say what must never happen to the readers whom `owes` leaves out. Someone who
-  // has paid, even in advance, only loses a service that the desk says their present plan lacks.
-  claim if result is :correct(:stop, _) and billed is some(paid) {
-    spec grace = if paid.is_canceled { 0 } else { Int(@grace_days) }
-    paid.term.last + grace < @today
-      or (paid.term.first <= @today
-        and @plans.get(paid.plan) is some(included)
-        and not included.has(service))
+  // has paid, even in advance, only loses a service that the desk says their present plan lacks,
+  // and that every plan to come lacks too.
+  claim if result is :correct(:stop, _) {
+    every paid in billed {
+      spec grace = if paid.is_canceled { 0 } else { Int(@grace_days) }
+      paid.term.last + grace < @today
+        or (any next in billed { paid.term.last < next.term.first <= @today })
+        or ((any begun in billed { @covers(@today, begun, billed) })
+          and @plans.get(paid.plan) is some(included)
+          and not included.has(service))
+    }
   }
 
   // Someone who has paid for a plan that the desk doesn't list is never passed over.
-  claim if billed is some(paid) and not @plans.has(paid.plan) and paid.term.last >= @today {
-    result is :refer(_)
+  claim every paid in billed {
+    if not @plans.has(paid.plan) and paid.term.last >= @today { result is :refer(:unknown_plan(_)) }
   }
 
   // A pass that the desk doesn't list is never stopped or replaced before it has run out.
@@ -208,55 +276,74 @@ pub fn Policy.decide(self, service: Service, billed: Row?, current: Row?) -> Ver
     return :refer(:unknown_plan(row.plan))
   }
 
-  account = billed else return @stop_if_running(current)
-  if @last_owed_day(account) < @today { return @stop_if_running(current) }
-  included = @plans.get(account.plan) else return :refer(:unknown_plan(account.plan))
+  live = billed[@count_expired(billed)..]
+  account = live.first() else return @stop_if_running(current)
+  if live.first_where(paid => not @plans.has(paid.plan)) is some(unlisted) {
+    return :refer(:unknown_plan(unlisted.plan))
+  }
+
+  if account.term.first <= @today {
+    if @includes(service, account) { return @provide(service, live, current) }
+    if not live.any(paid => @includes(service, paid)) { return @stop_if_running(current) }
+  }
 
   // Billing may show only a renewal, while the term before it is still running.
-  if account.term.first > @today {
-    is_running = current is some(row) and row.term.has(@today)
-    return if is_running { :refer(:runs_before_term) } else { :leave }
-  }
-
-  if included.has(service) {
-    @provide(service, account, current)
-  } else {
-    @stop_if_running(current)
-  }
+  is_running = current is some(row) and row.term.has(@today)
+  if is_running { :refer(:runs_before_term) } else { :leave }
 }
 
 fn Policy.stop_if_running(self, current: Row?) -> Verdict {
   if current is some(row) and row.term.has(@today) { :correct(:stop, row) } else { :leave }
 }
 
-// Most readers renew, so the days of grace are only added once a service ends today or tomorrow.
-// Tomorrow counts so that one failed run does no harm.
-fn Policy.ends_too_soon(self, billed: Row, running: Row) -> Bool {
-  last = running.term.last
-  last < billed.term.last or (last <= @today + 1 and last < @last_owed_day(billed))
+// Where the unbroken run of days on which a service is owed ends, without and with its last grace.
+data Stretch { last_paid: Day, last_owed: Day }
+
+// Follows a service from the first of these terms, for as long as it's owed without a break.
+fn Policy.stretch(self, service: Service, live: [Row]) -> Stretch {
+  var at = 0
+  while live.get(at + 1) is some(next)
+      and next.term.first == @last_owed_day(live, at) + 1
+      and @includes(service, next) {
+    at += 1
+  }
+
+  Stretch { last_paid: live[at].term.last, last_owed: @last_owed_day(live, at) }
 }
 
-// Decides for a reader who is owed this service today.
-fn Policy.provide(self, service: Service, billed: Row, current: Row?) -> Verdict {
-  hold = if service == :delivery { @remaining_hold(billed) } else { none }
+// Most readers renew, so the days of grace are only added once a service ends today or tomorrow.
+// Tomorrow counts so that one failed run does no harm.
+fn Policy.ends_too_soon(self, stretch: Stretch, running: Row) -> Bool {
+  last = running.term.last
+  last < stretch.last_paid or (last <= @today + 1 and last < stretch.last_owed)
+}
+
+// Decides for a reader who is owed this service today, by the first of these terms.
+fn Policy.provide(self, service: Service, live: [Row], current: Row?) -> Verdict {
+  account = live[0]
+  hold = if service == :delivery { @remaining_hold(account) } else { none }
   current_hold = if current is some(row) { @remaining_hold(row) } else { none }
 
   // The reader may have told only the carrier, so delivery's own hold is never overwritten.
   if current_hold is not none and current_hold != hold { return :refer(:holds_differ) }
 
   // An earlier last day would be a removal that the desk's limit never counted.
-  last_owed = @last_owed_day(billed)
-  last = if current is some(row) { max(row.term.last, last_owed) } else { last_owed }
+  stretch = @stretch(service, live)
+  last = if current is some(row) {
+    max(row.term.last, stretch.last_owed)
+  } else {
+    stretch.last_owed
+  }
 
   wanted = Row {
-    subscriber: billed.subscriber,
-    plan: billed.plan,
-    term: Span { first: billed.term.first, last },
-    hold: if hold is none { none } else { billed.hold },
+    subscriber: account.subscriber,
+    plan: account.plan,
+    term: Span { first: account.term.first, last },
+    hold: if hold is none { none } else { account.hold },
   }
 
   if current is some(row) and row.term.has(@today) {
-    if row.plan == billed.plan and not @ends_too_soon(billed, row) and current_hold == hold {
+    if row.plan == account.plan and not @ends_too_soon(stretch, row) and current_hold == hold {
       return :leave
     }
 
@@ -270,9 +357,11 @@ fn Policy.provide(self, service: Service, billed: Row, current: Row?) -> Verdict
 pub proof fn one_correction_is_enough(
   policy: Policy,
   service: Service,
-  billed: Row?,
+  billed: [Row],
   current: Row?,
 ) {
+  require is_in_date_order(billed)
+
   claim match policy.decide(service, billed, current) {
     :correct(:stop, _) => policy.decide(service, billed, none) is :leave
     :correct(_, row) => policy.decide(service, billed, row) is :leave
@@ -280,18 +369,20 @@ pub proof fn one_correction_is_enough(
   }
 }
 
-// Unless it goes to a person, a running service is left running on each of the next two days on
-// which it's owed. So the next run always finds it running, even if the one in between has failed.
+// Unless it goes to a person, a running service is left running on each of the next two days, so
+// long as it's owed. So the next run always finds it running, even if the one in between has
+// failed.
 pub proof fn no_service_lapses_between_runs(
   policy: Policy,
   service: Service,
-  billed: Row?,
+  billed: [Row],
   current: Row,
   day: Day,
 ) {
+  require is_in_date_order(billed)
   require runs_on(policy.today, current)
   require policy.today <= day <= policy.today + 2
-  require Policy { ..policy, today: day }.owes(service, billed)
+  require policy.owes_through(day, service, billed)
 
   claim match policy.decide(service, billed, current) {
     :leave => runs_on(day, current)

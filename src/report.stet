@@ -14,6 +14,10 @@ fn describe_row(found: Row?) -> Text {
   text
 }
 
+fn describe_terms(billed: [Row]) -> Text {
+  if billed.is_empty() { "nothing" } else { billed.map(row => describe_row(row)).join(", then ") }
+}
+
 fn describe_doubt(doubt: Doubt) -> Text {
   match doubt {
     :unknown_plan(plan) => "the desk has no plan called {plan}"
@@ -23,7 +27,7 @@ fn describe_doubt(doubt: Doubt) -> Text {
 }
 
 fn with_evidence(compared: Comparison, verdict: Str) -> Text {
-  billed = "billing has {describe_row(compared.billed)}"
+  billed = "billing has {describe_terms(compared.billed)}"
   current = "{compared.service} has {describe_row(compared.current)}"
   "{compared.subscriber} {compared.service}: {verdict} ({billed}; {current})"
 }

@@ -12,7 +12,7 @@ test "a plan's name can't clear the screen or forge a line" {
   compared = Comparison {
     subscriber: 7,
     service: :access,
-    billed: none,
+    billed: [],
     current: Row { ..daily, plan },
   }
 

@@ -7,7 +7,7 @@ with Fs, Disk, FileInfo, FileControl = FakeDisk.new(), Random = FakeRandom.new()
 
 fn correction(subscriber: u64) -> Finding {
   row = Row { subscriber, plan: "daily".repeat(20), term: Span { first: 0, last: 9 } }
-  compared = Comparison { subscriber, service: :access, billed: none, current: row }
+  compared = Comparison { subscriber, service: :access, billed: [], current: row }
   :correction(Correction {
     compared,
     action: if subscriber % 2 == 0 { :start } else { :stop },
