@@ -43,10 +43,30 @@ fn Policy.includes(self, service: Service, paid: Row) -> Bool {
   @plans.get(paid.plan) is some(included) and included.has(service)
 }
 
-// Returns the part of a row's hold that isn't past. Systems may disagree about the rest.
-fn Policy.remaining_hold(self, row: Row) -> Span? {
-  hold = try row.hold
+// Returns the part of a hold that isn't past. Systems may disagree about the rest.
+fn Policy.remaining_hold(self, whole: Span?) -> Span? {
+  hold = try whole
   if hold.last < @today { none } else { Span { first: max(hold.first, @today), last: hold.last } }
+}
+
+type Holds = at_most_one(Span?) | several
+
+// Joins billing's holds that aren't over, where they overlap or have no day between them.
+fn Policy.join_holds(self, billed: [Row]) -> Holds {
+  // A hold needn't lie within its term, so the terms' order isn't the holds'.
+  var holds = billed.filter_map(paid => {
+    if paid.hold is some(hold) and hold.last >= @today { hold } else { none }
+  })
+
+  holds.sort_by(hold => hold.first)
+
+  var joined = holds.first() else return :at_most_one(none)
+  for hold in holds {
+    if hold.first > joined.last + 1 { return :several }
+    joined = Span { first: joined.first, last: max(joined.last, hold.last) }
+  }
+
+  :at_most_one(joined)
 }
 
 // Whether each term ends before any later one begins.
@@ -91,9 +111,20 @@ spec fn is_held_on(day: Day, row: Row?) -> Bool {
   row is some(found) and found.hold is some(hold) and hold.first <= day <= hold.last
 }
 
-// Whether billing has the reader on hold on this day.
+// Whether any term has a hold that includes this day, and isn't over.
 spec fn Policy.is_away_on(self, day: Day, billed: [Row]) -> Bool {
-  any paid in billed { @covers(@today, paid, billed) and is_held_on(day, paid) }
+  any paid in billed {
+    paid.hold is some(hold) and hold.first <= day <= hold.last and hold.last >= @today
+  }
+}
+
+// Whether the reader is to come back from one vacation, and then leave on another.
+spec fn Policy.is_away_twice(self, billed: [Row]) -> Bool {
+  any home: Day {
+    not @is_away_on(home, billed)
+      and (any day: Day { @today <= day < home and @is_away_on(day, billed) })
+      and (any day: Day { day > home and @is_away_on(day, billed) })
+  }
 }
 
 // Whether this term is paid for or in grace today, or is still to come.
@@ -132,10 +163,11 @@ pub spec fn Policy.has_doubt(
             or every paid in billed { not @covers(@today, paid, billed) })
       }
     :holds_differ => @owes(service, billed)
-      and (any day: Day { day >= @today and is_held_on(day, current) })
-      and (any day: Day {
-        day >= @today and not @hold_agrees_on(day, service, billed, current)
-      })
+      and ((service == :delivery and @is_away_twice(billed))
+        or ((any day: Day { day >= @today and is_held_on(day, current) })
+          and (any day: Day {
+            day >= @today and not @hold_agrees_on(day, service, billed, current)
+          })))
   }
 }
 
@@ -283,7 +315,7 @@ pub fn Policy.decide(self, service: Service, billed: [Row], current: Row?) -> Ve
   }
 
   if account.term.first <= @today {
-    if @includes(service, account) { return @provide(service, live, current) }
+    if @includes(service, account) { return @provide(service, billed, live, current) }
     if not live.any(paid => @includes(service, paid)) { return @stop_if_running(current) }
   }
 
@@ -318,11 +350,14 @@ fn Policy.ends_too_soon(self, stretch: Stretch, running: Row) -> Bool {
   last < stretch.last_paid or (last <= @today + 1 and last < stretch.last_owed)
 }
 
-// Decides for a reader who is owed this service today, by the first of these terms.
-fn Policy.provide(self, service: Service, live: [Row], current: Row?) -> Verdict {
-  account = live[0]
-  hold = if service == :delivery { @remaining_hold(account) } else { none }
-  current_hold = if current is some(row) { @remaining_hold(row) } else { none }
+// Decides for a reader who is owed this service today. `live` is the terms from today's on.
+fn Policy.provide(self, service: Service, billed: [Row], live: [Row], current: Row?) -> Verdict {
+  holds = if service == :delivery { @join_holds(billed) } else { :at_most_one(none) }
+
+  // Delivery can keep only one hold.
+  :at_most_one(billed_hold) = holds else return :refer(:holds_differ)
+  hold = @remaining_hold(billed_hold)
+  current_hold = @remaining_hold(current?.hold)
 
   // The reader may have told only the carrier, so delivery's own hold is never overwritten.
   if current_hold is not none and current_hold != hold { return :refer(:holds_differ) }
@@ -335,11 +370,12 @@ fn Policy.provide(self, service: Service, live: [Row], current: Row?) -> Verdict
     stretch.last_owed
   }
 
+  account = live[0]
   wanted = Row {
     subscriber: account.subscriber,
     plan: account.plan,
     term: Span { first: account.term.first, last },
-    hold: if hold is none { none } else { account.hold },
+    hold: billed_hold,
   }
 
   if current is some(row) and row.term.has(@today) {

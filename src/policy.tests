@@ -230,3 +230,39 @@ test "the unknown plan that's named is the service's own, or else the earliest t
   expect desk.decide(:access, billed, none) == :refer(:unknown_plan("student"))
   expect desk.decide(:access, billed[..2], none) == :correct(:start, row("daily", 96, 134))
 }
+
+test "a hold on a past term counts until it's over" {
+  billed = [row("daily", 0, 49).held(40, 100), row("daily", 50, 200)]
+  expect desk.decide(:delivery, billed, none) == :leave
+  expect desk.decide(:delivery, billed, billed[1])
+    == :correct(:change, row("daily", 50, 214).held(40, 100))
+  expect Policy { ..desk, today: 101 }.decide(:delivery, billed, billed[1]) == :leave
+}
+
+test "holds that touch or overlap are joined, whichever terms they're on" {
+  billed = [
+    row("daily", 0, 9).held(131, 140),
+    row("daily", 10, 49).held(111, 112),
+    row("daily", 50, 149).held(each(115, 121), 130),
+    row("daily", 150, 200).held(110, 120),
+  ]
+
+  expect desk.decide(:delivery, billed, none)
+    == :correct(:start, row("daily", 50, 214).held(110, 140))
+}
+
+test "a hold that's over isn't joined to the next, and its ending calls for no correction" {
+  billed = [row("daily", 0, 99).held(90, 99), row("daily", 100, 200).held(100, 110)]
+  running = row("daily", 0, 214)
+  expect desk.decide(:delivery, billed, running) == :correct(:change, running.held(100, 110))
+  expect desk.decide(:delivery, billed, running.held(90, 110)) == :leave
+}
+
+test "holds with a day between them send delivery to a person, but only if it's owed today" {
+  plan = each("daily", "digital")
+  billed = [row(plan, 50, 120).held(110, 120), row(plan, 121, 200).held(122, 130)]
+  running = row(plan, 50, 200)
+  expect desk.decide(:access, billed, running) == :leave
+  expect desk.decide(:delivery, billed, running)
+    == if plan == "daily" { :refer(:holds_differ) } else { :correct(:stop, running) }
+}
