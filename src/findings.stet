@@ -40,7 +40,13 @@ spec fn findings_for(
 ) -> [Finding] {
   billed: List<Row> = if subscriber.billing is :one(row) { [row] } else { [] }
   current: Row? = if own is :one(row) { row } else { none }
-  compared = Comparison { subscriber: subscriber.number, service, billed, current }
+  compared = Comparison {
+    subscriber: subscriber.number,
+    service,
+    billed: rules.terms_to_show(billed),
+    current,
+  }
+
   match rules.decide(service, billed, current) {
     :leave => []
     :correct(action, row) => [:correction(Correction { compared, action, row })]
@@ -73,15 +79,16 @@ pub fn of(subscriber: Subscriber, rules: Policy) -> List<Finding> {
   // Two people may share the number, so a conflict in one system casts doubt on the others too.
   if not found.is_empty() { return found }
 
+  billed: List<Row> = if only_row(subscriber.billing) is some(row) { [row] } else { [] }
   for service in Service.all {
     compared = Comparison {
       subscriber: subscriber.number,
       service,
-      billed: if only_row(subscriber.billing) is some(row) { [row] } else { [] },
+      billed: rules.terms_to_show(billed),
       current: only_row(subscriber.entry(service.system)),
     }
 
-    match rules.decide(service, compared.billed, compared.current) {
+    match rules.decide(service, billed, compared.current) {
       :leave => {}
       :correct(action, row) => found.push(:correction(Correction { compared, action, row }))
       :refer(doubt) => found.push(:doubt(compared, doubt))

@@ -390,6 +390,14 @@ fn Policy.provide(self, service: Service, billed: [Row], live: [Row], current: R
   if is_away { :leave } else { :correct(:start, wanted) }
 }
 
+// Returns the terms that the report shows: the current one, which is the last if all have run out,
+// those after it, and any before it whose hold isn't over.
+pub fn Policy.terms_to_show(self, billed: [Row]) -> List<Row> {
+  if billed.is_empty() { return [] }
+  at = min(@count_expired(billed), billed.size - 1)
+  billed[..at].filter(paid => @remaining_hold(paid.hold) is not none) + billed[at..]
+}
+
 pub proof fn one_correction_is_enough(
   policy: Policy,
   service: Service,
