@@ -12,6 +12,7 @@ pub data Updates { access: ShellLine, delivery: ShellLine }
 pub data Desk is Json {
   grace_days: u32,
   removal_limit: Size,
+  renewals: Bool = false,  // Whether billing may list many terms for a reader.
   plans: Map<Text, List<Service>>,
   exports: Exports,
   updates: Updates,

@@ -1,6 +1,6 @@
 // Turns what the exports say about one subscriber into corrections, and cases for a person.
 import ./policy { Action, Doubt, Policy, Service }
-import ./rows { Row, System }
+import ./rows { Row, System, is_in_date_order }
 import ./walk { Entry, Subscriber }
 
 // The rows that were compared, which the report shows as evidence.
@@ -11,9 +11,20 @@ pub data Correction { compared: Comparison, action: Action, row: Row }
 pub type Finding = correction(Correction) | doubt(Comparison, Doubt) | conflict(System, Row, Row)
 
 fn only_row(entry: Entry) -> Row? {
-  require entry is not :conflicting(_, _)
+  require entry is :absent | :one(_)
 
   if entry is :one(row) { row } else { none }
+}
+
+fn rows_by_date(entry: Entry) -> List<Row> {
+  require entry is not :conflicting(_, _)
+  claim is_in_date_order(result)
+
+  match entry {
+    :one(row) => [row]
+    :several(terms) => terms.in_date_order()
+    else => []
+  }
 }
 
 spec fn has_conflict(subscriber: Subscriber) -> Bool {
@@ -38,7 +49,12 @@ spec fn findings_for(
   subscriber: Subscriber,
   rules: Policy,
 ) -> [Finding] {
-  billed: List<Row> = if subscriber.billing is :one(row) { [row] } else { [] }
+  billed: List<Row> = match subscriber.billing {
+    :one(row) => [row]
+    :several(terms) => terms.in_date_order()
+    else => []
+  }
+
   current: Row? = if own is :one(row) { row } else { none }
   compared = Comparison {
     subscriber: subscriber.number,
@@ -79,7 +95,7 @@ pub fn of(subscriber: Subscriber, rules: Policy) -> List<Finding> {
   // Two people may share the number, so a conflict in one system casts doubt on the others too.
   if not found.is_empty() { return found }
 
-  billed: List<Row> = if only_row(subscriber.billing) is some(row) { [row] } else { [] }
+  billed: List<Row> = rows_by_date(subscriber.billing)
   for service in Service.all {
     compared = Comparison {
       subscriber: subscriber.number,

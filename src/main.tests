@@ -236,6 +236,87 @@ test "with daily runs, even if any one fails, a service lasts through its grace 
   })
 }
 
+fn set_renewals(renewals: Bool) {
+  write_file("desk/desk.json", desk_json.replace(`"plans"`, "\"renewals\": {renewals}, \"plans\""))
+}
+
+const december = "digital 2026-12-01 to 2026-12-31"
+const january = "digital 2027-01-01 to 2027-01-31"
+const february = "digital 2027-02-01 to 2027-02-28"
+
+test "an early renewal is followed if the desk allows renewals, and is a conflict otherwise" {
+  renewals: Bool? = each(true, false, none)
+  at_the_desk(() => {
+    if renewals is some(setting) { set_renewals(setting) }
+    set_rows("billing", [
+      "1,digital,2027-01-01,2027-01-31,,,active", "1,digital,2027-02-01,2027-02-28,,,active",
+    ])
+    set_rows("access", ["1,digital,2027-01-01,2027-01-31"])
+    set_rows("delivery", [])
+    result = run_command(arguments)
+    if renewals == true {
+      expect result.exit_code == 0
+      expect result.stdout.lines() == [
+        "Corrections:",
+        "  1 access: change (billing has {january}, then {february}; access has {january})",
+      ]
+      expect sent_to("update-access") == "change,1,digital,2027-01-01,2027-03-14\nEND,1\n"
+    } else {
+      stdout = "For a person:\n  1 billing: conflicting duplicates ({january}; {february})\n"
+      expect result == CommandResult { exit_code: 1, stdout }
+    }
+  })
+}
+
+test "terms may come in any order, and identical rows count as one" {
+  at_the_desk(() => {
+    set_renewals(true)
+    set_rows("billing", [
+      "2,digital,2027-02-01,2027-02-28,,,canceled",
+      "2,digital,2026-12-01,2026-12-31,,,active",
+      "2,digital,2027-01-01,2027-01-31,,,active",
+      "2,digital,2026-12-01,2026-12-31,,,active",
+      "3,digital,2027-01-01,2027-01-31,,,active",
+      "3,digital,2027-02-01,2027-02-28,,,active",
+    ])
+    set_rows("access", ["3,digital,2027-01-01,2027-02-28"])
+    set_rows("delivery", [])
+    result = run_command(arguments)
+    expect result.exit_code == 0
+    expect result.stdout.lines() == [
+      "Corrections:",
+      "  2 access: start (billing has {january}, then {february}, canceled; access has nothing)",
+    ]
+    expect sent_to("update-access") == "start,2,digital,2027-01-01,2027-02-28\nEND,1\n"
+  })
+}
+
+test "with renewals, billing rows conflict if they share a day, and access rows if they differ" {
+  at_the_desk(() => {
+    set_renewals(true)
+    set_rows("billing", [
+      "1,digital,2027-01-01,2027-01-31,,,active",
+      "1,digital,2026-12-01,2026-12-31,,,active",
+      "1,digital,2026-10-01,2026-10-31,,,active",
+      "1,digital,2026-10-31,2026-12-01,,,active",
+      "2,digital,2027-01-01,2027-01-31,,,active",
+      "2,digital,2027-01-01,2027-01-31,,,canceled",
+      "3,digital,2027-01-01,2027-01-31,,,active",
+      "3,digital,2027-02-01,2027-02-28,,,active",
+    ])
+    set_rows("access", ["3,digital,2027-01-01,2027-01-31", "3,digital,2027-02-01,2027-02-28"])
+    set_rows("delivery", [])
+    result = run_command(arguments)
+    expect result.exit_code == 1 and Exec.calls.size == 3
+    expect result.stdout.lines() == [
+      "For a person:",
+      "  1 billing: conflicting duplicates ({december}; digital 2026-10-31 to 2026-12-01)",
+      "  2 billing: conflicting duplicates ({january}; {january}, canceled)",
+      "  3 access: conflicting duplicates ({january}; {february})",
+    ]
+  })
+}
+
 test "a dry run lists the corrections and sends none" {
   at_the_desk(() => {
     expect run_command(dry_run_arguments)
@@ -356,6 +437,7 @@ test "bad settings start no command" {
       ("grace_days", "grace"),
       (`: "billing"`, `: " "`),
       (`["access"]`, `["web"]`),
+      (`"plans"`, `"renewals": "yes", "plans"`),
     )
     write_file("desk/desk.json", desk_json.replace(from, to))
     expect run_command(arguments).exit_code == 2 and Exec.calls.is_empty()

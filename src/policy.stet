@@ -1,5 +1,5 @@
 // Compares what billing says a reader is owed with what access or delivery gives them.
-import ./rows { Day, Row, Span, System }
+import ./rows { Day, Row, Span, System, is_in_date_order }
 
 // The systems that can be corrected.
 pub table Service | system: System {
@@ -67,13 +67,6 @@ fn Policy.join_holds(self, billed: [Row]) -> Holds {
   }
 
   :at_most_one(joined)
-}
-
-// Whether each term ends before any later one begins.
-pub spec fn is_in_date_order(billed: [Row]) -> Bool {
-  every later in 0..billed.size {
-    every earlier in 0..later { billed[earlier].term.last < billed[later].term.first }
-  }
 }
 
 // Whether `paid` is the latest term that has begun by this day, and pays for it or gives it grace.

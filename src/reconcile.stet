@@ -29,6 +29,7 @@ pub fn Run.compare(self) -> Batch {
 
   // It goes by the desk's own settings.
   claim if succeeds { result.removal_limit == @desk.removal_limit }
+  claim before walk.each_subscriber(renewals, _, _) { renewals == @desk.renewals }
   claim before findings.of(_, used) {
     used.today == @today
       and used.grace_days == @desk.grace_days
@@ -43,6 +44,7 @@ pub fn Run.compare(self) -> Batch {
 
   _ = tasks.all(
     () => walk.each_subscriber(
+      @desk.renewals,
       system => producers[Int(system)].next_chunk(),
       subscriber => for finding in take findings.of(subscriber, rules) { found.add(finding) },
     ),

@@ -33,6 +33,17 @@ pub table BadRow | message: Str {
 
 pub fn Span.has(self, day: Day) -> Bool { @first <= day <= @last }
 
+pub fn Span.overlaps(self, other: Span) -> Bool {
+  max(@first, other.first) <= min(@last, other.last)
+}
+
+// Whether each term ends before any later one begins.
+pub spec fn is_in_date_order(billed: [Row]) -> Bool {
+  every later in 0..billed.size {
+    every earlier in 0..later { billed[earlier].term.last < billed[later].term.first }
+  }
+}
+
 pub fn format_day(day: Day) -> Text { "{time.Date.from_day_number(day)}" }
 
 fn parse_day(cell: Str) -> Day {

@@ -1,9 +1,11 @@
 // Advances through the three exports side by side, looking only one row ahead in each.
 import ./exports { Export }
 import ./rows { Row, System }
+import ./terms { Terms }
 
-// What one export says about one subscriber. A conflict keeps the first two rows that differ.
-pub type Entry = absent | one(Row) | conflicting(Row, Row)
+// What one export says about one subscriber. Only billing has several terms, and only if the desk
+// allows renewals. Once two rows conflict, just those are kept.
+pub type Entry = absent | one(Row) | several(Terms) | conflicting(Row, Row)
 
 pub data Subscriber { number: u64, billing: Entry, access: Entry, delivery: Entry }
 
@@ -20,24 +22,31 @@ spec fn Entry.is_for(self, number: u64) -> Bool {
   match self {
     :absent => true
     :one(row) => row.subscriber == number
+    :several(terms) => terms.rows.all(row => row.subscriber == number)
     :conflicting(first, second) =>
       first.subscriber == number and second.subscriber == number and first != second
   }
 }
 
-fn Entry.plus(take self, take row: Row) -> Entry {
+fn Entry.plus(take self, take row: Row, renewals: Bool) -> Entry {
   // A row only stands alone if every row so far was the same, so a conflict is never forgotten.
   claim if (old self) is :absent or old self == Entry.one(old row) {
     result == Entry.one(old row)
   } else {
-    result is :conflicting(_, _)
+    result is :conflicting(_, _) or (renewals and result is :several(_))
   }
 
-  match self {
-    :absent => :one(row)
-    :one(first) if first != row => :conflicting(first, row)
-    :one(_) | :conflicting(_, _) => self
+  match edit self {
+    :absent => return :one(row)
+    :one(first) => if first != row {
+      is_renewal = renewals and not first.term.overlaps(row.term)
+      return if is_renewal { :several(Terms.new(first, row)) } else { :conflicting(first, row) }
+    }
+    :several(terms) => if terms.add(row) is some(earlier) { return :conflicting(earlier, row) }
+    :conflicting(_, _) => {}
   }
+
+  self
 }
 
 // An export and its next row, which is none once it has ended cleanly.
@@ -60,7 +69,12 @@ fn Cursor.start<E>(system: System, source: fn(System) -> List<u8>? fails E) -> C
 
 // Moves past all of this subscriber's rows. They're only absent if the export has reached a higher
 // number or its end.
-fn Cursor.take_entry<E>(edit self, number: u64, source: fn(System) -> List<u8>? fails E) -> Entry {
+fn Cursor.take_entry<E>(
+  edit self,
+  number: u64,
+  renewals: Bool,
+  source: fn(System) -> List<u8>? fails E,
+) -> Entry {
   proved require if @next is some(row) { number <= row.subscriber }
   claim if succeeds { Export.next_row never failed }
   claim if succeeds { @is_past(number) }
@@ -86,7 +100,7 @@ fn Cursor.take_entry<E>(edit self, number: u64, source: fn(System) -> List<u8>? 
     }
 
     following = @export.next_row(() => source(system))
-    entry = entry.plus(replace(edit @next, following) else panic("the loop saw a row"))
+    entry = entry.plus(replace(edit @next, following) else panic("the loop saw a row"), renewals)
   }
 
   entry
@@ -96,7 +110,7 @@ fn lower(a: u64?, b: u64?) -> u64? {
   if a is some(x) and b is some(y) { min(x, y) } else { a else b }
 }
 
-type Walk { billing: Cursor, access: Cursor, delivery: Cursor }
+type Walk { renewals: Bool, billing: Cursor, access: Cursor, delivery: Cursor }
 
 fn Walk.next<E>(edit self, source: fn(System) -> List<u8>? fails E) -> Subscriber? {
   claim if succeeds { Export.next_row never failed }
@@ -127,19 +141,24 @@ fn Walk.next<E>(edit self, source: fn(System) -> List<u8>? fails E) -> Subscribe
   )
   Subscriber {
     number,
-    billing: @billing.take_entry(number, source),
-    access: @access.take_entry(number, source),
-    delivery: @delivery.take_entry(number, source),
+    billing: @billing.take_entry(number, @renewals, source),
+    access: @access.take_entry(number, false, source),
+    delivery: @delivery.take_entry(number, false, source),
   }
 }
 
 // Visits each subscriber once, in order. `source` returns the next chunk of a system's export.
 // An export may still turn out to be bad after a visit, so act on nothing until this has returned.
-pub fn each_subscriber<E>(source: fn(System) -> List<u8>? fails E, visit: fn(Subscriber) fails E) {
+pub fn each_subscriber<E>(
+  renewals: Bool,
+  source: fn(System) -> List<u8>? fails E,
+  visit: fn(Subscriber) fails E,
+) {
   claim if succeeds { Export.next_row never failed }
   claim if succeeds { last Walk.next returned none }
 
   var walk = Walk {
+    renewals,
     billing: Cursor.start(:billing, source),
     access: Cursor.start(:access, source),
     delivery: Cursor.start(:delivery, source),

@@ -19,7 +19,11 @@ fn walk_all(samples: [Sample]) -> List<Subscriber> {
     unread[system] = concat([lines.join(""), "END,{own.size}\n"])
   }
 
-  each_subscriber(system => unread.swap_remove(system), subscriber => visited.push(subscriber))
+  each_subscriber(
+    false,
+    system => unread.swap_remove(system),
+    subscriber => visited.push(subscriber),
+  )
   visited
 }
 
