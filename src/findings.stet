@@ -97,14 +97,14 @@ pub fn of(subscriber: Subscriber, rules: Policy) -> List<Finding> {
 
   billed: List<Row> = rows_by_date(subscriber.billing)
   for service in Service.all {
-    compared = Comparison {
-      subscriber: subscriber.number,
-      service,
-      billed: rules.terms_to_show(billed),
-      current: only_row(subscriber.entry(service.system)),
-    }
+    current = only_row(subscriber.entry(service.system))
+    verdict = rules.decide(service, billed, current)
 
-    match rules.decide(service, billed, compared.current) {
+    // Most readers need nothing, so their rows aren't copied as evidence.
+    if verdict is :leave { continue }
+    shown = rules.terms_to_show(billed)
+    compared = Comparison { subscriber: subscriber.number, service, billed: shown, current }
+    match take verdict {
       :leave => {}
       :correct(action, row) => found.push(:correction(Correction { compared, action, row }))
       :refer(doubt) => found.push(:doubt(compared, doubt))

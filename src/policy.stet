@@ -303,13 +303,15 @@ pub fn Policy.decide(self, service: Service, billed: [Row], current: Row?) -> Ve
 
   live = billed[@count_expired(billed)..]
   account = live.first() else return @stop_if_running(current)
-  if live.first_where(paid => not @plans.has(paid.plan)) is some(unlisted) {
+  included = @plans.get(account.plan) else return :refer(:unknown_plan(account.plan))
+  later_terms = live[1..]
+  if later_terms.first_where(paid => not @plans.has(paid.plan)) is some(unlisted) {
     return :refer(:unknown_plan(unlisted.plan))
   }
 
   if account.term.first <= @today {
-    if @includes(service, account) { return @provide(service, billed, live, current) }
-    if not live.any(paid => @includes(service, paid)) { return @stop_if_running(current) }
+    if included.has(service) { return @provide(service, billed, live, current) }
+    if not later_terms.any(paid => @includes(service, paid)) { return @stop_if_running(current) }
   }
 
   // Billing may show only a renewal, while the term before it is still running.

@@ -6,8 +6,7 @@ import ./rows { Row, Span, format_day }
 
 fn describe_span(span: Span) -> Text { "{format_day(span.first)} to {format_day(span.last)}" }
 
-fn describe_row(found: Row?) -> Text {
-  row = found else return "nothing"
+fn describe_row(row: Row) -> Text {
   var text = "{row.plan} {describe_span(row.term)}"
   if row.hold is some(hold) { text.add(", on hold {describe_span(hold)}") }
   if row.is_canceled { text.add(", canceled") }
@@ -15,7 +14,10 @@ fn describe_row(found: Row?) -> Text {
 }
 
 fn describe_terms(billed: [Row]) -> Text {
-  if billed.is_empty() { "nothing" } else { billed.map(row => describe_row(row)).join(", then ") }
+  [first, ..] = billed else return "nothing"
+  var text = describe_row(first)
+  for row in billed[1..] { text.add(", then {describe_row(row)}") }
+  text
 }
 
 fn describe_doubt(doubt: Doubt) -> Text {
@@ -28,7 +30,7 @@ fn describe_doubt(doubt: Doubt) -> Text {
 
 fn with_evidence(compared: Comparison, verdict: Str) -> Text {
   billed = "billing has {describe_terms(compared.billed)}"
-  current = "{compared.service} has {describe_row(compared.current)}"
+  current = "{compared.service} has {compared.current.map(describe_row) else "nothing"}"
   "{compared.subscriber} {compared.service}: {verdict} ({billed}; {current})"
 }
 
