@@ -791,6 +791,74 @@ test "a large newspaper, with every kind of finding, matches the model" {
   expect_to_match_model(paper)
 }
 
+// Returns terms that share no day, in any order. Some have gaps between them, and a few are
+// unlisted.
+fn draw_terms(edit rng: random.Rng) -> List<DrawnRow> {
+  var terms = List<DrawnRow>(), first = -3
+  while first <= 3 {
+    last = min(first + rng.below(3), 3)
+    var row = DrawnRow { ..draw_row(edit rng), term: (first, last) }
+    if rng.below(2) == 0 { row.plan = :daily }
+    if rng.below(3) > 0 { terms.push(row) }
+    first = last + 1
+  }
+
+  rng.shuffle(edit terms)
+  terms
+}
+
+// A generated reader's terms nearly always conflict, and these seldom do.
+fn renewing_newspaper(seed: u64) -> Newspaper {
+  var rng = random.new(seed), readers = large_newspaper().readers
+  for edit reader in readers {
+    reader.other_terms = draw_terms(edit rng)
+    reader.billing = reader.other_terms.pop()
+  }
+
+  Newspaper { readers, grace: rng.below(3), renewals: true }
+}
+
+test "a newspaper whose readers renew matches the model" {
+  paper = renewing_newspaper(each(1, 2, 3, 4, 5, 6))
+  renewed = paper.effects(0).report.lines().filter(line => line.contains(", then ")).join("\n")
+  for kind in ["start", "change", "stop", "the desk has no", "it's running", "the vacation"] {
+    expect renewed.contains("delivery: {kind}")
+  }
+
+  expect_to_match_model(paper)
+}
+
+test "the order of a reader's billing rows changes only which two a conflict shows" {
+  var paper = renewing_newspaper(each(1, 2, 3)), rng = random.new(7)
+  limit = paper.removals()
+  expected = without_conflicting_rows(paper.effects(limit))
+  for edit reader in paper.readers {
+    if reader.billing.take() is some(row) { reader.other_terms.push(row) }
+    if reader.extra is some((:billing, row)) { reader.other_terms.push(row) }
+    rng.shuffle(edit reader.other_terms)
+  }
+
+  at_the_desk(() => {
+    set_up(paper, limit)
+    expect without_conflicting_rows(run_for_effects()) == expected
+  })
+}
+
+fn without_conflicting_rows(effects: Effects) -> Effects {
+  lines = effects.report.lines().map(line => line.cut_text("billing: conflicting duplicates").0)
+  Effects { ..effects, report: lines.join("\n") }
+}
+
+test "the setting makes no difference to readers with only one term" {
+  var paper = large_newspaper()
+  paper.readers.retain(reader => reader.extra is not some((:billing, _)))
+  limit = paper.removals()
+  at_the_desk(() => {
+    set_up(Newspaper { ..paper, renewals: each(false, true) }, limit)
+    expect run_for_effects() == paper.effects(limit)
+  })
+}
+
 fn expect_one_run_to_be_enough(paper: Newspaper) {
   at_the_desk(() => {
     set_up(paper, each(0, paper.removals()))
@@ -814,8 +882,8 @@ test "once both systems have applied what they were sent, a second run sends not
   expect_one_run_to_be_enough(paper)
 }
 
-test "one run is enough for a large newspaper too" {
-  expect_one_run_to_be_enough(large_newspaper())
+test "one run is enough for a large newspaper too, with or without renewals" {
+  expect_one_run_to_be_enough(each(large_newspaper(), renewing_newspaper(1)))
 }
 
 // A position is taken modulo the number of bytes or rows.

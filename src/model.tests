@@ -5,6 +5,7 @@
 pub type Offset = Int where -3 <= it <= 3
 pub type Grace = Int where 0 <= it <= 2
 const remaining_days: List<Int> = [0, 1, 2, 3, 4, 5]
+const all_days: List<Int> = [-3, -2, -1] + remaining_days
 
 pub table Book | has_holds: Bool {
   billing      | true
@@ -30,12 +31,14 @@ fn Plan.includes(self, service: Book) -> Bool {
 pub data DrawnRow { plan: Plan, term: (Offset, Offset), hold: (Offset, Offset)?, is_canceled: Bool }
 
 // `again` exports a book's row twice, and `extra` adds a row that may conflict with it.
+// `other_terms` are more billing rows.
 pub data Reader {
   billing: DrawnRow?,
   access: DrawnRow?,
   delivery: DrawnRow?,
   again: Book?,
   extra: (Book, DrawnRow)?,
+  other_terms: List<DrawnRow> = [],
 }
 
 data Days { first: Int, last: Int }
@@ -57,6 +60,7 @@ fn Reader.lines(self, book: Book) -> List<Line> {
     drawn.grow_by(if @again == book { 2 } else { 1 }, row)
   }
 
+  if book == :billing { drawn.extend(@other_terms) }
   if @extra is some((target, row)) and target == book { drawn.push(row) }
   drawn.map(row => Line {
     plan: row.plan,
@@ -87,28 +91,83 @@ fn held_days(line: Line?) -> List<Int> {
   remaining_days.filter(day => line?.hold is some(days) and days.has(day))
 }
 
+// A reader's billing rows, in date order.
+data Account { terms: List<Line>, grace: Grace }
+
+// Returns the term that this day belongs to, if the day is paid for or in grace.
+fn Account.term_on(self, day: Int) -> Line? {
+  line = try @terms.last_where(begun => begun.term.first <= day)
+  grace = if line.is_canceled { 0 } else { @grace }
+  if day <= line.term.last + grace { line } else { none }
+}
+
+fn Account.owes(self, service: Book, day: Int) -> Bool {
+  @term_on(day) is some(line) and line.plan.includes(service)
+}
+
+fn Account.to_come(self) -> List<Line> { @terms.filter(line => line.term.first > 0) }
+
+fn Account.current_term(self) -> Line? {
+  if @term_on(0) is some(line) { return line }
+  if @to_come().first() is some(line) { return line }
+  @terms.last()
+}
+
+fn Account.in_words(self) -> Text {
+  current = @current_term() else return "nothing"
+  shown = @terms.filter(line => line.term.first >= current.term.first or held_days(line) != [])
+  shown.map(line => in_words(line)).join(", then ")
+}
+
+// Returns each unbroken run of days that are in a hold which isn't over.
+fn Account.holds(self) -> List<Days> {
+  var holds = List<Days>()
+  for day in all_days {
+    if not @terms.any(line => line.hold is some(days) and days.last >= 0 and days.has(day)) {
+      continue
+    }
+
+    if edit holds.last() is some(latest) and latest.last == day - 1 {
+      latest.last = day
+    } else {
+      holds.push(Days { first: day, last: day })
+    }
+  }
+
+  holds
+}
+
 type Ruling = fine | send(Text, Line) | ask(Text)
 
-fn judge(service: Book, billed: Line?, current: Line?, grace: Grace) -> Ruling {
+fn judge(service: Book, account: Account, current: Line?) -> Ruling {
   unlisted = Ruling.ask("the desk has no plan called staff")
   if current is some(line) and line.plan == :staff and line.term.last >= 0 { return unlisted }
+  to_come = account.to_come()
+  if account.term_on(0)?.plan == Plan.staff or to_come.any(line => line.plan == :staff) {
+    return unlisted
+  }
 
   running: Line? = if current is some(line) and line.term.has(0) { line } else { none }
   not_owed = running.map(line => Ruling.send("stop", line)) else :fine
-  paid = billed else return not_owed
-  owed = Days { ..paid.term, last: paid.term.last + if paid.is_canceled { 0 } else { grace } }
-  if paid.plan == :staff and owed.last >= 0 { return unlisted }
-  if owed.first > 0 and running is not none {
-    return :ask("it's running before the paid term begins")
+  paid = account.current_term() else return not_owed
+  if not account.owes(service, 0) {
+    is_early = paid.term.first > 0 or to_come.any(line => line.plan.includes(service))
+    if is_early and running is not none { return :ask("it's running before the paid term begins") }
+    return not_owed
   }
 
-  if not owed.has(0) or not paid.plan.includes(service) { return not_owed }
+  var owed = Days { first: paid.term.first, last: 0 }
+  while account.owes(service, owed.last + 1) { owed.last += 1 }
+  last_term = account.term_on(owed.last) else panic("that day is owed")
 
-  away: List<Int> = if service == :delivery { held_days(paid) } else { [] }
+  holds: List<Days> = if service == :delivery { account.holds() } else { [] }
+  wanted = Line { plan: paid.plan, term: owed, hold: holds.first() }
+  away = held_days(wanted)
   paused = held_days(current)
-  if paused != [] and paused != away { return :ask("the vacation holds differ") }
+  if holds.size > 1 or (paused != [] and paused != away) {
+    return :ask("the vacation holds differ")
+  }
 
-  wanted = Line { plan: paid.plan, term: owed, hold: if away == [] { none } else { paid.hold } }
   line = running else {
     if away.has(0) { return :fine }
     if current is some(later) and later.term.last > owed.last {
@@ -118,7 +177,7 @@ fn judge(service: Book, billed: Line?, current: Line?, grace: Grace) -> Ruling {
     return :send("start", wanted)
   }
 
-  agrees = line.plan == paid.plan and line.term.last >= paid.term.last and paused == away
+  agrees = line.plan == paid.plan and line.term.last >= last_term.term.last and paused == away
   is_about_to_lapse = line.term.last is 0 | 1 and line.term.last < owed.last
   if agrees and not is_about_to_lapse { return :fine }
   :send("change", Line {
@@ -127,25 +186,37 @@ fn judge(service: Book, billed: Line?, current: Line?, grace: Grace) -> Ruling {
   })
 }
 
+fn first_conflict(lines: [Line], may_renew: Bool) -> (Line, Line)? {
+  for at, line in lines {
+    for earlier in lines[..at] {
+      shares_a_day = all_days.any(day => earlier.term.has(day) and line.term.has(day))
+      if earlier != line and (shares_a_day or not may_renew) { return (earlier, line) }
+    }
+  }
+
+  none
+}
+
 // A line of the report. A correction also has the line that its service is to be sent.
 data Item { words: Text, update: (Book, Text)? = none, is_stop: Bool = false }
 
-fn Reader.items(self, number: Int, grace: Grace) -> List<Item> {
+fn Reader.items(self, number: Int, grace: Grace, renewals: Bool) -> List<Item> {
   var items = List<Item>()
   for book in Book.all {
-    lines = @lines(book)
-    if lines.first_where(line => line != lines[0]) is some(other) {
-      both = "{in_words(lines[0])}; {in_words(other)}"
+    if first_conflict(@lines(book), renewals and book == :billing) is some((one, other)) {
+      both = "{in_words(one)}; {in_words(other)}"
       items.push(Item { words: "{number} {book}: conflicting duplicates ({both})" })
     }
   }
 
   if not items.is_empty() { return items }
-  billed: Line? = @lines(:billing).first()
+  var terms = @lines(:billing).sorted_by(line => line.term.first)
+  terms.dedup()
+  account = Account { terms, grace }
   for service in [Book.access, :delivery] {
     current: Line? = @lines(service).first()
-    evidence = "(billing has {in_words(billed)}; {service} has {in_words(current)})"
-    match judge(service, billed, current, grace) {
+    evidence = "(billing has {account.in_words()}; {service} has {in_words(current)})"
+    match judge(service, account, current) {
       :fine => {}
       :ask(why) => items.push(Item { words: "{number} {service}: {why} {evidence}" })
       :send(action, line) => items.push(Item {
@@ -159,7 +230,7 @@ fn Reader.items(self, number: Int, grace: Grace) -> List<Item> {
   items
 }
 
-pub data Newspaper { readers: List<Reader>, grace: Grace }
+pub data Newspaper { readers: List<Reader>, grace: Grace, renewals: Bool = false }
 
 // Numbers soon pass 9, where their order as text differs from their order as numbers.
 const first_number = 8
@@ -183,6 +254,7 @@ pub fn Newspaper.desk_json(self, limit: Int) -> Text {
     \{
       "grace_days": {@grace},
       "removal_limit": {limit},
+      "renewals": {@renewals},
       "plans": {plans_json},
       "exports": \{"billing": "billing", "access": "access", "delivery": "delivery"},
       "updates": \{"access": "update-access", "delivery": "update-delivery"}
@@ -192,7 +264,10 @@ pub fn Newspaper.desk_json(self, limit: Int) -> Text {
 
 fn Newspaper.items(self) -> List<Item> {
   var items = List<Item>()
-  for index, reader in @readers { items.append(reader.items(first_number + index, @grace)) }
+  for index, reader in @readers {
+    items.append(reader.items(first_number + index, @grace, @renewals))
+  }
+
   items
 }
 
