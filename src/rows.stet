@@ -34,6 +34,8 @@ pub table BadRow | message: Str {
 pub fn Span.has(self, day: Day) -> Bool { @first <= day <= @last }
 
 pub fn Span.overlaps(self, other: Span) -> Bool {
+  claim result == (@has(other.first) or other.has(@first))
+
   max(@first, other.first) <= min(@last, other.last)
 }
 

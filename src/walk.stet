@@ -28,12 +28,40 @@ spec fn Entry.is_for(self, number: u64) -> Bool {
   }
 }
 
+// Whether this is one of the rows that the subscriber will be judged by.
+spec fn Entry.has(self, row: Row) -> Bool {
+  match self {
+    :one(only) => only == row
+    :several(terms) => terms.rows.has(row)
+    :absent | :conflicting(_, _) => false
+  }
+}
+
+// With renewals, rows only conflict if they share a day. Without, there are never several terms.
+spec fn Entry.follows_setting(self, renewals: Bool) -> Bool {
+  match self {
+    :several(_) => renewals
+    :conflicting(first, second) => not renewals or first.term.overlaps(second.term)
+    :absent | :one(_) => true
+  }
+}
+
 fn Entry.plus(take self, take row: Row, renewals: Bool) -> Entry {
-  // A row only stands alone if every row so far was the same, so a conflict is never forgotten.
+  // A row only stands alone if every row so far was the same, and a conflict is never forgotten.
   claim if (old self) is :absent or old self == Entry.one(old row) {
     result == Entry.one(old row)
   } else {
-    result is :conflicting(_, _) or (renewals and result is :several(_))
+    result is :several(_) | :conflicting(_, _)
+  }
+
+  claim if (old self) is :conflicting(_, _) { result == old self }
+  claim if (old self).follows_setting(renewals) { result.follows_setting(renewals) }
+
+  // Short of a conflict, no row is lost or made up.
+  claim if result is not :conflicting(_, _) {
+    every other: Row {
+      result.has(other) == ((old self).has(other) or other == old row)
+    }
   }
 
   match edit self {
@@ -80,13 +108,22 @@ fn Cursor.take_entry<E>(
   claim if succeeds { @is_past(number) }
   claim if succeeds { (result is :absent) == (old self).is_past(number) }
 
-  claim if succeeds { result.is_for(number) }
+  claim if succeeds { result.is_for(number) and result.follows_setting(renewals) }
 
   // However many rows a subscriber has, one only stands alone if all of them are the same.
   claim if succeeds and result is :one(only) {
     old @next == only
       and every Export.next_row returned following {
         following?.subscriber != number or following == only
+      }
+  }
+
+  // Unless two of them conflict, the entry has them all.
+  claim if succeeds and result is :several(_) {
+    (old @next) is some(first)
+      and result.has(first)
+      and every Export.next_row returned following {
+        if following is some(row) and row.subscriber == number { result.has(row) }
       }
   }
 
@@ -97,6 +134,14 @@ fn Cursor.take_entry<E>(
     invariant if entry is :absent { @next == old @next and Export.next_row never called }
     invariant if entry is :one(only) {
       old @next == only and every Export.next_row returned row { row == only or row == @next }
+    }
+
+    invariant if entry is :several(_) {
+      (old @next) is some(first)
+        and entry.has(first)
+        and every Export.next_row returned seen {
+          seen == @next or (seen is some(row) and entry.has(row))
+        }
     }
 
     following = @export.next_row(() => source(system))
@@ -128,6 +173,13 @@ fn Walk.next<E>(edit self, source: fn(System) -> List<u8>? fails E) -> Subscribe
       and (billing is :absent) == (old @billing).is_past(number)
       and (access is :absent) == (old @access).is_past(number)
       and (delivery is :absent) == (old @delivery).is_past(number)
+  }
+
+  // The setting applies to billing alone.
+  claim if succeeds and result is some(Subscriber { billing, access, delivery, .. }) {
+    billing.follows_setting(old @renewals)
+      and access.follows_setting(false)
+      and delivery.follows_setting(false)
   }
 
   // The walk only ends once every export has given the right closing count.
