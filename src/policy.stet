@@ -53,16 +53,48 @@ type Holds = at_most_one(Span?) | several
 
 // Joins billing's holds that aren't over, where they overlap or have no day between them.
 fn Policy.join_holds(self, billed: [Row]) -> Holds {
+  claim (result is :several) == @is_away_twice(billed)
+  claim if result is :at_most_one(found) {
+    every day: Day {
+      @is_away_on(day, billed) == (found is some(days) and days.has(day))
+    }
+  }
+
+  claim if result is :at_most_one(some(days)) { days.last >= @today }
+
   // A hold needn't lie within its term, so the terms' order isn't the holds'.
   var holds = billed.filter_map(paid => {
     if paid.hold is some(hold) and hold.last >= @today { hold } else { none }
   })
 
+  spec unsorted = holds
+  prove every paid in billed {
+    if paid.hold is some(hold) and hold.last >= @today { holds.has(hold) }
+  }
+
   holds.sort_by(hold => hold.first)
+  proof permutation_has_same_items(unsorted, holds)
+  prove every paid in billed {
+    if paid.hold is some(hold) and hold.last >= @today { holds.has(hold) }
+  }
+
+  prove every day: Day { @is_away_on(day, billed) == holds.any(hold => hold.has(day)) }
 
   var joined = holds.first() else return :at_most_one(none)
-  for hold in holds {
-    if hold.first > joined.last + 1 { return :several }
+  for at, hold in holds {
+    invariant joined.first == holds[0].first
+    invariant every done in 0..at { holds[done].last <= joined.last }
+    invariant joined.last >= @today
+    invariant every day: Day {
+      if joined.has(day) { @is_away_on(day, billed) }
+    }
+
+    if hold.first > joined.last + 1 {
+      prove @is_away_on(joined.last, billed) and @is_away_on(hold.first, billed)
+      prove not @is_away_on(joined.last + 1, billed)
+      return :several
+    }
+
     joined = Span { first: joined.first, last: max(joined.last, hold.last) }
   }
 
@@ -301,16 +333,16 @@ pub fn Policy.decide(self, service: Service, billed: [Row], current: Row?) -> Ve
     return :refer(:unknown_plan(row.plan))
   }
 
-  live = billed[@count_expired(billed)..]
-  account = live.first() else return @stop_if_running(current)
+  at = @count_expired(billed)
+  account = billed.get(at) else return @stop_if_running(current)
   included = @plans.get(account.plan) else return :refer(:unknown_plan(account.plan))
-  later_terms = live[1..]
+  later_terms = billed[at + 1..]
   if later_terms.first_where(paid => not @plans.has(paid.plan)) is some(unlisted) {
     return :refer(:unknown_plan(unlisted.plan))
   }
 
   if account.term.first <= @today {
-    if included.has(service) { return @provide(service, billed, live, current) }
+    if included.has(service) { return @provide(service, billed, at, current) }
     if not later_terms.any(paid => @includes(service, paid)) { return @stop_if_running(current) }
   }
 
@@ -326,16 +358,46 @@ fn Policy.stop_if_running(self, current: Row?) -> Verdict {
 // Where the unbroken run of days on which a service is owed ends, without and with its last grace.
 data Stretch { last_paid: Day, last_owed: Day }
 
-// Follows a service from the first of these terms, for as long as it's owed without a break.
-fn Policy.stretch(self, service: Service, live: [Row]) -> Stretch {
-  var at = 0
-  while live.get(at + 1) is some(next)
-      and next.term.first == @last_owed_day(live, at) + 1
+// Follows a service from today's term, which is at `start`, for as long as it's owed without a
+// break.
+fn Policy.stretch(self, service: Service, billed: [Row], start: Size) -> Stretch {
+  proved require is_in_date_order(billed) and start < billed.size
+  proved require @covers(@today, billed[start], billed) and @entitles(billed[start], service)
+
+  claim result.last_owed >= @today
+  claim every day: Day {
+    @owes_through(day, service, billed) == (day <= result.last_owed)
+  }
+
+  claim any paid in billed { paid.term.last == result.last_paid }
+  claim every paid in billed {
+    (paid.term.last <= result.last_paid) == (paid.term.last <= result.last_owed)
+  }
+
+  var at = start
+  while billed.get(at + 1) is some(next)
+      and next.term.first == @last_owed_day(billed, at) + 1
       and @includes(service, next) {
+    invariant start <= at < billed.size and @entitles(billed[at], service)
+    invariant @owes_through(billed[at].term.first - 1, service, billed)
+
+    proof term_covers_its_days(self, billed, at)
     at += 1
   }
 
-  Stretch { last_paid: live[at].term.last, last_owed: @last_owed_day(live, at) }
+  last_owed = @last_owed_day(billed, at)
+  proof term_covers_its_days(self, billed, at)
+  prove @owes_through(last_owed, service, billed)
+  prove last_owed == last_day or not @owes_on(last_owed + 1, service, billed)
+  Stretch { last_paid: billed[at].term.last, last_owed }
+}
+
+proof fn term_covers_its_days(policy: Policy, billed: [Row], at: Size) {
+  require is_in_date_order(billed) and at < billed.size
+
+  claim every day in billed[at].term.first..=policy.last_owed_day(billed, at) {
+    policy.covers(day, billed[at], billed)
+  }
 }
 
 // Most readers renew, so the days of grace are only added once a service ends today or tomorrow.
@@ -345,8 +407,11 @@ fn Policy.ends_too_soon(self, stretch: Stretch, running: Row) -> Bool {
   last < stretch.last_paid or (last <= @today + 1 and last < stretch.last_owed)
 }
 
-// Decides for a reader who is owed this service today. `live` is the terms from today's on.
-fn Policy.provide(self, service: Service, billed: [Row], live: [Row], current: Row?) -> Verdict {
+// Decides for a reader who is owed this service today, by the term at this position.
+fn Policy.provide(self, service: Service, billed: [Row], at: Size, current: Row?) -> Verdict {
+  proved require is_in_date_order(billed) and at < billed.size
+  proved require @covers(@today, billed[at], billed) and @entitles(billed[at], service)
+
   holds = if service == :delivery { @join_holds(billed) } else { :at_most_one(none) }
 
   // Delivery can keep only one hold.
@@ -358,14 +423,14 @@ fn Policy.provide(self, service: Service, billed: [Row], live: [Row], current: R
   if current_hold is not none and current_hold != hold { return :refer(:holds_differ) }
 
   // An earlier last day would be a removal that the desk's limit never counted.
-  stretch = @stretch(service, live)
+  stretch = @stretch(service, billed, at)
   last = if current is some(row) {
     max(row.term.last, stretch.last_owed)
   } else {
     stretch.last_owed
   }
 
-  account = live[0]
+  account = billed[at]
   wanted = Row {
     subscriber: account.subscriber,
     plan: account.plan,
@@ -408,9 +473,9 @@ pub proof fn one_correction_is_enough(
   }
 }
 
-// Unless it goes to a person, a running service is left running on each of the next two days, so
-// long as it's owed. So the next run always finds it running, even if the one in between has
-// failed.
+// Unless it goes to a person, a running service is left running on each of the next two days on
+// which it's owed, short of a break in today's stretch. So the next run always finds it running,
+// even if the one in between has failed.
 pub proof fn no_service_lapses_between_runs(
   policy: Policy,
   service: Service,
@@ -421,11 +486,16 @@ pub proof fn no_service_lapses_between_runs(
   require is_in_date_order(billed)
   require runs_on(policy.today, current)
   require policy.today <= day <= policy.today + 2
-  require policy.owes_through(day, service, billed)
+  require policy.owes_on(day, service, billed)
+  require if policy.owes(service, billed) { policy.owes_through(day, service, billed) }
 
   claim match policy.decide(service, billed, current) {
     :leave => runs_on(day, current)
     :correct(action, row) => action != :stop and runs_on(day, row)
     :refer(_) => true
+  }
+
+  prove if policy.owes(service, billed) and current.term.last < day {
+    policy.owes_through(current.term.last + 1, service, billed)
   }
 }
