@@ -304,6 +304,19 @@ pub fn Policy.decide(self, service: Service, billed: [Row], current: Row?) -> Ve
     if @has_doubt(doubt, service, billed, current) { result is :refer(_) }
   }
 
+  // An unlisted plan is the first reason given: the service's own, or else billing's earliest.
+  claim if current is some(own) and own.term.last >= @today and not @plans.has(own.plan) {
+    result is :refer(:unknown_plan(plan)) and plan == own.plan
+  } else {
+    every paid in billed {
+      if @is_live(paid, billed) and not @plans.has(paid.plan) {
+        result is :refer(:unknown_plan(plan)) and any named in billed {
+          named.plan == plan and @is_live(named, billed) and named.term.first <= paid.term.first
+        }
+      }
+    }
+  }
+
   // The next three say what must never happen to the readers whom `owes` leaves out. Someone who
   // has paid, even in advance, only loses a service that the desk says their present plan lacks,
   // and that every plan to come lacks too.
@@ -497,5 +510,36 @@ pub proof fn no_service_lapses_between_runs(
 
   prove if policy.owes(service, billed) and current.term.last < day {
     policy.owes_through(current.term.last + 1, service, billed)
+  }
+}
+
+// A service that's stopped once a term to come is added would have been stopped without it.
+pub proof fn paying_ahead_causes_no_stop(
+  policy: Policy,
+  service: Service,
+  billed: [Row],
+  added: Row,
+  renewed: [Row],
+  current: Row?,
+) {
+  require is_in_date_order(billed) and is_in_date_order(renewed)
+  require added.term.first > policy.today
+  require every row: Row { renewed.has(row) == (billed.has(row) or row == added) }
+
+  claim if policy.decide(service, renewed, current) is :correct(:stop, _) {
+    policy.decide(service, billed, current) is :correct(:stop, _)
+  }
+
+  prove every paid in billed { renewed.has(paid) }
+  prove every paid in renewed { billed.has(paid) or paid == added }
+  prove every paid: Row {
+    policy.covers(policy.today, paid, billed) == policy.covers(policy.today, paid, renewed)
+  }
+
+  prove policy.owes(service, billed) == policy.owes(service, renewed)
+  prove every doubt: Doubt {
+    if not policy.owes(service, billed) and policy.has_doubt(doubt, service, billed, current) {
+      policy.has_doubt(doubt, service, renewed, current)
+    }
   }
 }
