@@ -214,25 +214,30 @@ test "delivery's grace comes with billing's hold, and a hold that differs still 
   })
 }
 
+// Runs on each of the first 25 days of January, and applies what's sent to these access rows.
+fn expect_access_through_the_21st(edit rows: List<Text>, failed_day: Int) {
+  for day in 1..=25 {
+    // This is checked at midnight, before the day's run.
+    date = "2027-01-{day.zero_pad(2)}"
+    expect rows.any(row => row.last_bytes(date.size) >= date) == (day <= 21)
+
+    set_rows("access", rows)
+    set_export("delivery", if day == failed_day { "" } else { "END,0\n" })
+    after_exports = Exec.calls.size + 3
+    result = run_command("desk --date {date} --send")
+    expect result.exit_code == if day == failed_day { 3 } else { 0 }
+    for update in after_exports..Exec.calls.size { model.apply(edit rows, Exec.stdin_of(update)) }
+  }
+
+  expect Exec.calls.count(words => words.has("update-access")) == 1
+}
+
 test "with daily runs, even if any one fails, a service lasts through its grace on one change" {
   failed_day = each(1..=25)
   at_the_desk(() => {
     var rows: List<Text> = ["1,digital,2026-12-08,2027-01-07"]
     set_rows("billing", ["{rows[0]},,,active"])
-    for day in 1..=25 {
-      // This is checked at midnight, before the day's run.
-      date = "2027-01-{day.zero_pad(2)}"
-      expect rows.any(row => row.last_bytes(date.size) >= date) == (day <= 21)
-
-      set_rows("access", rows)
-      set_export("delivery", if day == failed_day { "" } else { "END,0\n" })
-      after_exports = Exec.calls.size + 3
-      result = run_command("desk --date {date} --send")
-      expect result.exit_code == if day == failed_day { 3 } else { 0 }
-      for update in after_exports..Exec.calls.size { model.apply(edit rows, Exec.stdin_of(update)) }
-    }
-
-    expect Exec.calls.count(words => words.has("update-access")) == 1
+    expect_access_through_the_21st(edit rows, failed_day)
   })
 }
 
@@ -519,6 +524,20 @@ test "a reader whose last term has run out is stopped, and counts toward the lim
         + "access has digital 2026-12-01 to 2027-01-14)",
     ]
     expect sent_to("update-access") == model.with_count(["start,3,digital,2026-12-01,2027-01-14"])
+  })
+}
+
+test "with daily runs, even if any one fails, a service lasts across renewals and a gap" {
+  failed_day = each(1..=25)
+  at_the_desk(() => {
+    set_renewals(true)
+    var rows: List<Text> = ["1,digital,2026-12-04,2027-01-03"]
+    set_rows("billing", [
+      "1,digital,2027-01-15,2027-01-21,,,canceled",
+      "{rows[0]},,,canceled",
+      "1,digital,2027-01-04,2027-01-07,,,active",
+    ])
+    expect_access_through_the_21st(edit rows, failed_day)
   })
 }
 
