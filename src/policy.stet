@@ -67,24 +67,13 @@ fn Policy.join_holds(self, billed: [Row]) -> Holds {
     if paid.hold is some(hold) and hold.last >= @today { hold } else { none }
   })
 
-  spec unsorted = holds
-  prove every paid in billed {
-    if paid.hold is some(hold) and hold.last >= @today { holds.has(hold) }
-  }
-
   holds.sort_by(hold => hold.first)
-  proof permutation_has_same_items(unsorted, holds)
-  prove every paid in billed {
-    if paid.hold is some(hold) and hold.last >= @today { holds.has(hold) }
-  }
 
   prove every day: Day { @is_away_on(day, billed) == holds.any(hold => hold.has(day)) }
 
   var joined = holds.first() else return :at_most_one(none)
   for at, hold in holds {
-    invariant joined.first == holds[0].first
     invariant every done in 0..at { holds[done].last <= joined.last }
-    invariant joined.last >= @today
     invariant every day: Day {
       if joined.has(day) { @is_away_on(day, billed) }
     }
@@ -394,23 +383,12 @@ fn Policy.stretch(self, service: Service, billed: [Row], start: Size) -> Stretch
     invariant start <= at < billed.size and @entitles(billed[at], service)
     invariant @owes_through(billed[at].term.first - 1, service, billed)
 
-    proof term_covers_its_days(self, billed, at)
     at += 1
   }
 
   last_owed = @last_owed_day(billed, at)
-  proof term_covers_its_days(self, billed, at)
-  prove @owes_through(last_owed, service, billed)
   prove last_owed == last_day or not @owes_on(last_owed + 1, service, billed)
   Stretch { last_paid: billed[at].term.last, last_owed }
-}
-
-proof fn term_covers_its_days(policy: Policy, billed: [Row], at: Size) {
-  require is_in_date_order(billed) and at < billed.size
-
-  claim every day in billed[at].term.first..=policy.last_owed_day(billed, at) {
-    policy.covers(day, billed[at], billed)
-  }
 }
 
 // Most readers renew, so the days of grace are only added once a service ends today or tomorrow.

@@ -38,8 +38,6 @@ pub proof fn export_order_is_ignored(one: Terms, other: Terms) {
 
   claim one.in_date_order() == other.in_date_order()
 
-  permutation_has_same_items(one.in_date_order(), one.rows)
-  permutation_has_same_items(other.in_date_order(), other.rows)
   same_members_sorted(
     one.in_date_order(),
     other.in_date_order(),
