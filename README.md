@@ -32,6 +32,11 @@ sends them as of that date. Giving both is refused. `--timeout 30m` limits each 
 The folder has a desk.json like [example/desk.json](example/desk.json), with the days of grace, the
 removal limit, what each plan includes, and five commands, which `/bin/sh` runs in that folder.
 
+With `"renewals": true` there too, billing may list many terms for a reader, in any order, so long as
+no two share a day. A service is then followed across them, so an early renewal is no longer a conflict:
+
+    1 access: change (billing has digital 2027-01-01 to 2027-01-31, then digital 2027-02-01 to 2027-02-28; access has digital 2027-01-01 to 2027-01-31)
+
 **An export** prints CSV rows with no header, in numeric order of subscriber. It then prints `END,`
 and the number of rows, and exits with 0. Days are YYYY-MM-DD, and a range includes both ends.
 Billing's range is what was paid for. Both hold cells are empty if there's no vacation hold.
@@ -55,30 +60,37 @@ It has to read all of its input and exit with 0. Input with no `END` line was cu
 ## What's proved
 For one subscriber's rows, on any day and with any settings:
 - A service is never stopped or shortened while it's paid for or in grace, and no other is started.
-  Nobody is stopped whose term is still to come, or who is paid up on a plan that the desk doesn't
-  list. A row on an unlisted plan is never stopped or replaced before it has run out.
-- A start or a change gives the billed plan. From today on, it gives every day that's paid for or in
-  grace, and every day up to the end of the row that it replaces, and no other. So only a stop takes
-  days off the end of a row, whether it's running or still to come.
+  Nobody is stopped whose current term is still to come, or who has a present or future term on a plan
+  that the desk doesn't list. Nor is a service that a term to come includes. A row on an unlisted plan
+  is never stopped or replaced before it has run out.
+- Adding a term that begins after today never leads to a stop that wouldn't be found without it.
+- A start or a change gives the plan of today's term. From today on, it gives every day that the
+  service is owed without a break, across terms and grace, and every day up to the end of the row that
+  it replaces, and no other. So only a stop takes days off the end of a row, whether it's running or
+  still to come.
 - Unless it goes to a person, a service that's running today, with any correction applied, runs on
-  each of the next two days that today's billing row pays for or gives grace for. So it doesn't lapse
-  on those days, even if tomorrow's run fails.
-- A start or a change keeps every remaining day of a vacation hold, and adds no hold but billing's.
+  each of the next two days, for as long as today's billing rows owe it without a break. So it doesn't
+  lapse on those days, even if tomorrow's run fails.
+- A start or a change keeps every remaining day of a vacation hold on any term, and adds no hold but
+  billing's.
 - A case goes to a person exactly if NOTES.md gives a reason, and the reason that's named is true.
   Otherwise a service that's owed and isn't running is started, unless it's delivery during a hold.
   A running one is stopped if it isn't owed, and changed if it has the wrong plan, an early end or a
-  missing hold. An end is early if it's before billing's last day, or is today or tomorrow with days
-  of grace still to follow. Nothing else is corrected.
+  missing hold. An end is early if it's before the end of the last term in that unbroken stretch, or
+  is today or tomorrow with days of grace still to follow. Nothing else is corrected.
 - Once a correction is applied, another run that day finds nothing more for that service.
-- Any of a subscriber's rows in one export that differ make a conflict. A conflict is a case for a
-  person, and its subscriber gets no correction. Otherwise each service is judged once, on its own row.
+- Any of a subscriber's rows in one export that differ make a conflict, except that with renewals,
+  billing's do so only if they share a day. A conflict is a case for a person, and its subscriber gets
+  no correction. Otherwise each service is judged once, on its own row and all of billing's terms,
+  and the order of those terms makes no difference.
 
 These stop at the findings, before they're written to the temporary file.
 
 For a run:
 - An export's lines are accepted exactly if they're rows in order, then the right count, then nothing.
   Nobody is judged until all three exports have moved past their number, or on another's rows.
-- The rules are given the run's day, and the desk's days of grace, plans and limit.
+- The rules are given the run's day, and the desk's days of grace, plans and limit. The walk is given
+  its `renewals`.
 - No update is started until all three exports have closed that way, three export commands have
   exited with 0, and printing the report has succeeded. None is started in a dry run, and any other
   run takes an exclusive lock before it starts the exports.
@@ -99,13 +111,21 @@ Stet's own libraries on trust.
   temporary file, the report, and which exit code a finished run gets. Generated newspapers go through
   the whole program, with removals below, at and above the limit, and are compared with the plain
   version in src/model.tests. They're also run again with their corrections applied, and with one
-  export damaged. One reader is followed through 25 daily runs, with each in turn failing.
+  export damaged. A reader who lapses and one who renews are each followed through 25 daily runs, with
+  each in turn failing.
+- **With renewals:** which terms the report shows, which two rows a conflict shows, that reordering
+  billing's rows doesn't change who has a conflict, and that the setting changes nothing for a reader
+  with one term.
 - **The options:** reading them, and the message and exit code when they're refused.
 - **Processes:** pipes, timeouts, signals, and that the lock is held until the run ends. These run
   against simulated faults and overlapping runs in src/main.tests, and against real processes in test/.
-- **That the exports aren't loaded whole.** test/large.sh and test/memory.sh pipe millions of rows
-  through the built program, and fail if it takes over 16 MB of memory.
+- **That the exports aren't loaded whole.** test/large.sh, test/memory.sh and test/renewals.sh pipe
+  millions of rows through the built program, and fail if it takes over 16 MB of memory.
 
 Measured by hand, it takes under 4 MB in those tests, and about 45 MB for a row near the 1 MiB limit.
 Ten million subscribers who agree take about 6 seconds. A million who each need two corrections take
 about 8, and 600 MB of temporary space in the folder.
+
+With renewals, one reader's terms are held at a time. Two thousand readers with a thousand terms each
+take about 1 second if they agree, and 4 if each needs two corrections. Each term is compared with the
+reader's earlier ones, so a single reader with 100,000 takes about 5 seconds and 45 MB.
