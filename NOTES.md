@@ -1,5 +1,12 @@
 # Notes
 
+## Open question
+Should a pass be left out of the report even when it keeps a paying reader from their paper? Say a
+reader has paid for January, and their only access row is a staff pass that begins in February. Nothing
+may be sent for them, so if the case were left out they'd be locked out and nobody would know. That
+would break rule 3, and a service that's about to lapse would break rule 2. So those two kinds of case
+are still listed, as "Passes" below says. To leave them out too, those rules would have to change.
+
 ## Rules that must always hold
 1. If an export fails, lacks its closing count or goes out of order, nothing is sent to any system.
 2. If it's run every day and its corrections are applied, a reader who has paid or is in grace never
@@ -20,6 +27,8 @@
     `stop` for them.
 12. The order of a reader's billing rows never changes what's sent, or whether they go to a person.
 13. A reader with only one term is judged and reported the same way with or without `renewals`.
+14. Naming passes never changes what's sent to access or delivery, or how many removals are counted.
+15. A reader who has no row on a pass is reported the same way with or without `passes`.
 
 ## Other rules
 What's owed:
@@ -70,6 +79,20 @@ What goes to a person:
 - A hold in delivery that billing lacks or dates differently, or several holds in billing that don't
   join, if the reader is owed delivery today.
 - A conflict holds back both services' corrections. The other cases hold back only their own.
+
+Passes:
+- A case whose reason is "the desk has no plan called X", where X is in `passes`, is left out of the
+  report and doesn't make the exit code 1. It still holds back its service's correction, and no other
+  reason is given in its place.
+- But it's listed as before if the reader is *locked out*: they've paid for the service today, and it
+  isn't running, or is on hold. Delivery that billing has on hold today doesn't count.
+- It's also listed if the service is *about to lapse*: it's running, its last day is today or tomorrow,
+  and they've paid for the day after that. Tomorrow counts so that one failed run does no harm.
+- There, days of grace count as paid for. A term on a pass doesn't. A term on any other unlisted plan
+  counts for both services, since it may include either.
+- Names match exactly, and one that's given twice counts once. If `passes` isn't a list of names, as
+  with `null` or `[""]`, or names one of the desk's plans, no command is run, no report is printed, and
+  it exits with 2 and a message that names `passes`.
 
 The report:
 - After "billing has" come the current term, all later terms, and any earlier one whose hold isn't
