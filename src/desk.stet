@@ -5,6 +5,7 @@ import ./policy { Service }
 import ./rows { System }
 
 type ShellLine = Text where not it.is_blank(), "can't be blank"
+type PlanName = Text where not it.is_empty(), "can't be empty"
 
 pub data Exports { billing: ShellLine, access: ShellLine, delivery: ShellLine }
 pub data Updates { access: ShellLine, delivery: ShellLine }
@@ -14,9 +15,10 @@ pub data Desk is Json {
   removal_limit: Size,
   renewals: Bool = false,  // Whether billing may list many terms for a reader.
   plans: Map<Text, List<Service>>,
+  passes: List<PlanName> = [],  // The free plans that the desk sets up by hand.
   exports: Exports,
   updates: Updates,
-}
+} where passes.all(name => not plans.has(name)), "passes can't name one of the desk's plans"
 
 pub fn load(folder: Path) -> Desk { settings.json_file<Desk>("{folder}/desk.json") }
 

@@ -668,6 +668,22 @@ test "bad settings start no command" {
   })
 }
 
+fn set_passes(passes: Str = `["staff", "library"]`, renewals: Bool = false, limit: Int = 2) {
+  settings = "limit\": {limit}, \"renewals\": {renewals}, \"passes\": {passes}"
+  write_file("desk/desk.json", desk_json.replace(`limit": 2`, settings))
+}
+
+test "passes that aren't a list of names, or that name a plan, start no command" {
+  at_the_desk(() => {
+    set_passes(
+      each(`["staff", "digital"]`, `"staff"`, "null", `{}`, `["staff", 1]`, "[null]", `[""]`)
+    )
+    result = run_command(each(arguments, dry_run_arguments))
+    expect result.exit_code == 2 and result.stdout == "" and Exec.calls.is_empty()
+    expect result.stderr.contains("passes")
+  })
+}
+
 test "while one run is sending, another is refused unless it's a dry run" {
   at_the_desk(() => {
     set_command("update-delivery", Script { steps: [:read_to_end, :sleep(10m)] })
