@@ -441,6 +441,40 @@ fn Policy.provide(self, service: Service, billed: [Row], at: Size, current: Row?
   if is_away { :leave } else { :correct(:start, wanted) }
 }
 
+// Whether the report lists a case that `decide` has referred. One that's about a pass is left out,
+// unless a reader who has paid would then go without the service, and nobody would know.
+pub fn Policy.is_reported(
+  self,
+  doubt: Doubt,
+  service: Service,
+  billed: [Row],
+  current: Row?,
+  passes: [Text],
+) -> Bool {
+  is_pass = doubt is :unknown_plan(plan) and passes.has(plan)
+  if not is_pass { return true }
+
+  is_served = current is some(row) and row.term.has(@today) and not @is_on_hold(row)
+  is_away = service == :delivery and billed.any(paid => @is_on_hold(paid))
+  is_locked_out = not is_served and not is_away and @is_paid_for(@today, service, billed, passes)
+  is_about_to_lapse = current is some(row)
+    and row.term.has(@today)
+    and row.term.last <= @today + 1
+    and @is_paid_for(row.term.last + 1, service, billed, passes)
+
+  is_locked_out or is_about_to_lapse
+}
+
+fn Policy.is_on_hold(self, row: Row) -> Bool { row.hold is some(hold) and hold.has(@today) }
+
+// Days of grace count. A pass is free, but any other unlisted plan may include the service.
+fn Policy.is_paid_for(self, day: Int, service: Service, billed: [Row], passes: [Text]) -> Bool {
+  at = billed.find_last_where(paid => paid.term.first <= day) else return false
+  account = billed[at]
+  if day > @last_owed_day(billed, at) { return false }
+  if @plans.has(account.plan) { @includes(service, account) } else { not passes.has(account.plan) }
+}
+
 // Returns the terms that the report shows: the current one, which is the last if all have run out,
 // those after it, and any before it whose hold isn't over.
 pub fn Policy.terms_to_show(self, billed: [Row]) -> List<Row> {
