@@ -48,6 +48,7 @@ spec fn findings_for(
   own: Entry,
   subscriber: Subscriber,
   rules: Policy,
+  passes: [Text],
 ) -> [Finding] {
   billed: List<Row> = match subscriber.billing {
     :one(row) => [row]
@@ -66,11 +67,12 @@ spec fn findings_for(
   match rules.decide(service, billed, current) {
     :leave => []
     :correct(action, row) => [:correction(Correction { compared, action, row })]
+    :refer(doubt) if not rules.is_reported(doubt, service, billed, current, passes) => []
     :refer(doubt) => [:doubt(compared, doubt)]
   }
 }
 
-pub fn of(subscriber: Subscriber, rules: Policy) -> List<Finding> {
+pub fn of(subscriber: Subscriber, rules: Policy, passes: [Text]) -> List<Finding> {
   // Every conflict goes to a person, and its subscriber gets no correction.
   claim lists_conflict(result, :billing, subscriber.billing)
     and lists_conflict(result, :access, subscriber.access)
@@ -78,11 +80,12 @@ pub fn of(subscriber: Subscriber, rules: Policy) -> List<Finding> {
 
   claim if has_conflict(subscriber) { result.all(finding => finding is :conflict(_, _, _)) }
 
-  // Otherwise each service is judged once, on its own row, and no verdict is dropped or altered.
+  // Otherwise each service is judged once, on its own row. No verdict is altered, and none is
+  // dropped but a pass that the report leaves out.
   claim if not has_conflict(subscriber) {
     result
-      == findings_for(:access, subscriber.access, subscriber, rules)
-        + findings_for(:delivery, subscriber.delivery, subscriber, rules)
+      == findings_for(:access, subscriber.access, subscriber, rules, passes)
+        + findings_for(:delivery, subscriber.delivery, subscriber, rules, passes)
   }
 
   var found = List<Finding>()
@@ -102,6 +105,10 @@ pub fn of(subscriber: Subscriber, rules: Policy) -> List<Finding> {
 
     // Most readers need nothing, so their rows aren't copied as evidence.
     if verdict is :leave { continue }
+    if verdict is :refer(doubt) and not rules.is_reported(doubt, service, billed, current, passes) {
+      continue
+    }
+
     shown = rules.terms_to_show(billed)
     compared = Comparison { subscriber: subscriber.number, service, billed: shown, current }
     match take verdict {

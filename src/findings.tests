@@ -18,7 +18,7 @@ test "each service is compared with billing on its own" {
   }
 
   access = Comparison { subscriber: 1, service: :access, billed: [daily], current: none }
-  expect of(subscriber, rules) == [
+  expect of(subscriber, rules, []) == [
     :correction(Correction { compared: access, action: :start, row: daily }),
     :doubt(Comparison { ..access, service: :delivery, current: staff }, :unknown_plan("staff")),
   ]
@@ -34,5 +34,6 @@ test "a conflict in any system is all that's found for its subscriber" {
     delivery: if system == :delivery { conflict } else { :absent },
   }
 
-  expect of(subscriber, rules) == [:conflict(system, daily, staff)]
+  passes: List<Text> = each([], ["staff"])
+  expect of(subscriber, rules, passes) == [:conflict(system, daily, staff)]
 }
