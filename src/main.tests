@@ -894,8 +894,9 @@ test "the report, the exit code and both updates' input match the model's" (pape
 fn draw_days(edit rng: random.Rng) -> (Offset, Offset) { (rng.below(7) - 3, rng.below(7) - 3) }
 
 fn draw_row(edit rng: random.Rng) -> DrawnRow {
+  unlisted: Plan = if rng.below(3) == 0 { :gift } else { :staff }
   DrawnRow {
-    plan: Plan.all[rng.below(Plan.all.size)],
+    plan: [Plan.daily, :sunday, :digital, unlisted][rng.below(4)],
     term: draw_days(edit rng),
     hold: if rng.below(2) == 0 { draw_days(edit rng) } else { none },
     is_canceled: rng.below(3) == 0,
@@ -974,6 +975,7 @@ test "a newspaper whose readers renew matches the model" {
 
 test "the order of a reader's billing rows changes only which two a conflict shows" {
   var paper = renewing_newspaper(each(1, 2, 3)), rng = random.new(7)
+  paper.has_pass = each(false, true)
   limit = paper.removals()
   expected = without_conflicting_rows(paper.effects(limit))
   for edit reader in paper.readers {
@@ -994,13 +996,35 @@ fn without_conflicting_rows(effects: Effects) -> Effects {
 }
 
 test "the setting makes no difference to readers with only one term" {
-  var paper = large_newspaper()
+  var paper = Newspaper { ..large_newspaper(), has_pass: each(false, true) }
   paper.readers.retain(reader => reader.extra is not some((:billing, _)))
   limit = paper.removals()
   at_the_desk(() => {
     set_up(Newspaper { ..paper, renewals: each(false, true) }, limit)
     expect run_for_effects() == paper.effects(limit)
   })
+}
+
+test "a newspaper with a pass matches the model, with or without renewals" {
+  plain = each(large_newspaper(), renewing_newspaper(1), renewing_newspaper(2))
+  paper = Newspaper { ..plain, has_pass: true }
+  reason = "the desk has no plan called staff"
+  expect 0 < paper.effects(0).report.count(reason) < plain.effects(0).report.count(reason)
+  expect_to_match_model(paper)
+}
+
+test "naming a pass changes nothing that's sent or counted, and no line about anything else" {
+  plain = each(large_newspaper(), renewing_newspaper(3))
+  limit = plain.removals() - each(0, 1)
+  at_the_desk(() => {
+    set_up(Newspaper { ..plain, has_pass: true }, limit)
+    expect without_staff_cases(run_for_effects()) == without_staff_cases(plain.effects(limit))
+  })
+}
+
+fn without_staff_cases(effects: Effects) -> Effects {
+  lines = effects.report.lines().filter(line => not line.contains("no plan called staff"))
+  Effects { ..effects, report: lines.join("\n") }
 }
 
 fn expect_one_run_to_be_enough(paper: Newspaper) {

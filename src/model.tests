@@ -13,16 +13,20 @@ pub table Book | has_holds: Bool {
   delivery     | true
 }
 
-// The desk lists all of these but staff. One has a name that CSV has to quote.
+// The desk lists all of these but staff and gift, and may name staff as a pass. One has a name that
+// CSV has to quote.
 pub table Plan | title: Str   | cell: Str {
   daily        | "daily"      | "daily"
   sunday       | `sun, "big"` | `"sun, ""big"""`
   digital      | "digital"    | "digital"
   staff        | "staff"      | "staff"
+  gift         | "gift"       | "gift"
 }
 
 const plans_json =
   `{"daily": ["access", "delivery"], "sun, \"big\"": ["delivery"], "digital": ["access"]}`
+
+fn Plan.is_unlisted(self) -> Bool { self is :staff | :gift }
 
 fn Plan.includes(self, service: Book) -> Bool {
   self == :daily or self == if service == :access { Plan.digital } else { :sunday }
@@ -139,12 +143,17 @@ fn Account.holds(self) -> List<Days> {
 
 type Ruling = fine | send(Text, Line) | ask(Text)
 
+fn unlisted(plan: Plan) -> Ruling { :ask("the desk has no plan called {plan.title}") }
+
 fn judge(service: Book, account: Account, current: Line?) -> Ruling {
-  unlisted = Ruling.ask("the desk has no plan called staff")
-  if current is some(line) and line.plan == :staff and line.term.last >= 0 { return unlisted }
+  if current is some(line) and line.plan.is_unlisted() and line.term.last >= 0 {
+    return unlisted(line.plan)
+  }
+
+  if account.term_on(0) is some(line) and line.plan.is_unlisted() { return unlisted(line.plan) }
   to_come = account.to_come()
-  if account.term_on(0)?.plan == Plan.staff or to_come.any(line => line.plan == :staff) {
-    return unlisted
+  for line in to_come {
+    if line.plan.is_unlisted() { return unlisted(line.plan) }
   }
 
   running: Line? = if current is some(line) and line.term.has(0) { line } else { none }
@@ -186,6 +195,21 @@ fn judge(service: Book, account: Account, current: Line?) -> Ruling {
   })
 }
 
+// Whether a reader who has paid is locked out, or their service is about to lapse, if staff is a
+// pass.
+fn goes_without(service: Book, account: Account, current: Line?) -> Bool {
+  paid = remaining_days.filter(
+    day => account.owes(service, day) or account.term_on(day)?.plan == Plan.gift
+  )
+  running = remaining_days.filter(day => current is some(line) and line.term.has(day))
+  is_away = service == :delivery and account.holds().any(days => days.has(0))
+  if paid.has(0) and not is_away and (not running.has(0) or held_days(current).has(0)) {
+    return true
+  }
+
+  (running == [0] and paid.has(1)) or (running == [0, 1] and paid.has(2))
+}
+
 fn first_conflict(lines: [Line], may_renew: Bool) -> (Line, Line)? {
   for at, line in lines {
     for earlier in lines[..at] {
@@ -200,7 +224,7 @@ fn first_conflict(lines: [Line], may_renew: Bool) -> (Line, Line)? {
 // A line of the report. A correction also has the line that its service is to be sent.
 data Item { words: Text, update: (Book, Text)? = none, is_stop: Bool = false }
 
-fn Reader.items(self, number: Int, grace: Grace, renewals: Bool) -> List<Item> {
+fn Reader.items(self, number: Int, grace: Grace, renewals: Bool, has_pass: Bool) -> List<Item> {
   var items = List<Item>()
   for book in Book.all {
     if first_conflict(@lines(book), renewals and book == :billing) is some((one, other)) {
@@ -216,7 +240,12 @@ fn Reader.items(self, number: Int, grace: Grace, renewals: Bool) -> List<Item> {
   for service in [Book.access, :delivery] {
     current: Line? = @lines(service).first()
     evidence = "(billing has {account.in_words()}; {service} has {in_words(current)})"
-    match judge(service, account, current) {
+    ruling = judge(service, account, current)
+    if has_pass and ruling == unlisted(:staff) and not goes_without(service, account, current) {
+      continue
+    }
+
+    match ruling {
       :fine => {}
       :ask(why) => items.push(Item { words: "{number} {service}: {why} {evidence}" })
       :send(action, line) => items.push(Item {
@@ -230,7 +259,12 @@ fn Reader.items(self, number: Int, grace: Grace, renewals: Bool) -> List<Item> {
   items
 }
 
-pub data Newspaper { readers: List<Reader>, grace: Grace, renewals: Bool = false }
+pub data Newspaper {
+  readers: List<Reader>,
+  grace: Grace,
+  renewals: Bool = false,
+  has_pass: Bool = false,
+}
 
 // Numbers soon pass 9, where their order as text differs from their order as numbers.
 const first_number = 8
@@ -255,6 +289,7 @@ pub fn Newspaper.desk_json(self, limit: Int) -> Text {
       "grace_days": {@grace},
       "removal_limit": {limit},
       "renewals": {@renewals},
+      "passes": [{if @has_pass { `"staff"` } else { "" }}],
       "plans": {plans_json},
       "exports": \{"billing": "billing", "access": "access", "delivery": "delivery"},
       "updates": \{"access": "update-access", "delivery": "update-delivery"}
@@ -265,7 +300,7 @@ pub fn Newspaper.desk_json(self, limit: Int) -> Text {
 fn Newspaper.items(self) -> List<Item> {
   var items = List<Item>()
   for index, reader in @readers {
-    items.append(reader.items(first_number + index, @grace, @renewals))
+    items.append(reader.items(first_number + index, @grace, @renewals, @has_pass))
   }
 
   items
