@@ -33,13 +33,8 @@ spec fn has_conflict(subscriber: Subscriber) -> Bool {
     or subscriber.delivery is :conflicting(_, _)
 }
 
-// Whether this entry's conflict, if it has one, is among the findings.
-spec fn lists_conflict(found: [Finding], system: System, entry: Entry) -> Bool {
-  if entry is :conflicting(first, second) {
-    found.has(:conflict(system, first, second))
-  } else {
-    true
-  }
+spec fn conflict_in(system: System, entry: Entry) -> [Finding] {
+  if entry is :conflicting(first, second) { [:conflict(system, first, second)] } else { [] }
 }
 
 // What the rules find when `own`, which is this service's entry, is set beside billing's.
@@ -74,9 +69,12 @@ spec fn findings_for(
 
 pub fn of(subscriber: Subscriber, rules: Policy, passes: [Text]) -> List<Finding> {
   // Every conflict goes to a person, and its subscriber gets no correction.
-  claim lists_conflict(result, :billing, subscriber.billing)
-    and lists_conflict(result, :access, subscriber.access)
-    and lists_conflict(result, :delivery, subscriber.delivery)
+  claim if has_conflict(subscriber) {
+    result
+      == conflict_in(:billing, subscriber.billing)
+        + conflict_in(:access, subscriber.access)
+        + conflict_in(:delivery, subscriber.delivery)
+  }
 
   claim if has_conflict(subscriber) { result.all(finding => finding is :conflict(_, _, _)) }
 
@@ -119,4 +117,37 @@ pub fn of(subscriber: Subscriber, rules: Policy, passes: [Text]) -> List<Finding
   }
 
   found
+}
+
+// The same corrections are found, in the same order, whatever passes the desk names.
+pub proof fn passes_change_no_correction(subscriber: Subscriber, rules: Policy, passes: [Text]) {
+  claim if of(subscriber, rules, passes) returns named and of(subscriber, rules, []) returns plain {
+    named.filter(finding => finding is :correction(_))
+      == plain.filter(finding => finding is :correction(_))
+  }
+}
+
+// A reader who has no row on a pass gets the same findings as if the desk named none.
+pub proof fn passes_affect_only_their_holders(
+  subscriber: Subscriber,
+  rules: Policy,
+  passes: [Text],
+) {
+  require every row: Row {
+    if subscriber.billing.has(row) or subscriber.access.has(row) or subscriber.delivery.has(row) {
+      not passes.has(row.plan)
+    }
+  }
+
+  claim if of(subscriber, rules, passes) returns named and of(subscriber, rules, []) returns plain {
+    named == plain
+  }
+
+  prove if subscriber.billing is :several(terms) {
+    every row in terms.in_date_order() { subscriber.billing.has(row) and not passes.has(row.plan) }
+  }
+
+  prove if subscriber.billing is :one(row) { subscriber.billing.has(row) }
+  prove if subscriber.access is :one(row) { subscriber.access.has(row) }
+  prove if subscriber.delivery is :one(row) { subscriber.delivery.has(row) }
 }

@@ -441,6 +441,21 @@ fn Policy.provide(self, service: Service, billed: [Row], at: Size, current: Row?
   if is_away { :leave } else { :correct(:start, wanted) }
 }
 
+// Whether this day is paid for or in grace, on a plan that isn't a pass and may include the
+// service.
+spec fn Policy.may_owe_on(self, day: Int, service: Service, billed: [Row], passes: [Text]) -> Bool {
+  @owes_on(day, service, billed) or any paid in billed {
+    @covers(day, paid, billed) and not @plans.has(paid.plan) and not passes.has(paid.plan)
+  }
+}
+
+// Whether the service fails to reach the reader today, though they haven't told billing that
+// they're away.
+spec fn Policy.is_shut_out(self, service: Service, billed: [Row], current: Row?) -> Bool {
+  (not runs_on(@today, current) or is_held_on(@today, current))
+    and not (service == :delivery and @is_away_on(@today, billed))
+}
+
 // Whether the report lists a case that `decide` has referred. One that's about a pass is left out,
 // unless a reader who has paid would then go without the service, and nobody would know.
 pub fn Policy.is_reported(
@@ -451,6 +466,20 @@ pub fn Policy.is_reported(
   current: Row?,
   passes: [Text],
 ) -> Bool {
+  proved require is_in_date_order(billed)
+
+  claim result
+    == if doubt is :unknown_plan(plan) and passes.has(plan) {
+      (@is_shut_out(service, billed, current) and @may_owe_on(@today, service, billed, passes))
+        or (current is some(row)
+          and runs_on(@today, row)
+          and row.term.last - @today is 0 | 1
+          and row.term.last != last_day
+          and @may_owe_on(row.term.last + 1, service, billed, passes))
+    } else {
+      true
+    }
+
   is_pass = doubt is :unknown_plan(plan) and passes.has(plan)
   if not is_pass { return true }
 
@@ -469,6 +498,10 @@ fn Policy.is_on_hold(self, row: Row) -> Bool { row.hold is some(hold) and hold.h
 
 // Days of grace count. A pass is free, but any other unlisted plan may include the service.
 fn Policy.is_paid_for(self, day: Int, service: Service, billed: [Row], passes: [Text]) -> Bool {
+  proved require is_in_date_order(billed)
+
+  claim result == (day <= last_day and @may_owe_on(day, service, billed, passes))
+
   at = billed.find_last_where(paid => paid.term.first <= day) else return false
   account = billed[at]
   if day > @last_owed_day(billed, at) { return false }
@@ -500,13 +533,14 @@ pub proof fn one_correction_is_enough(
 
 // Unless it goes to a person, a running service is left running on each of the next two days on
 // which it's owed, short of a break in today's stretch. So the next run always finds it running,
-// even if the one in between has failed.
+// even if the one in between has failed. A case only counts as going to a person if it's reported.
 pub proof fn no_service_lapses_between_runs(
   policy: Policy,
   service: Service,
   billed: [Row],
   current: Row,
   day: Day,
+  passes: [Text],
 ) {
   require is_in_date_order(billed)
   require runs_on(policy.today, current)
@@ -514,14 +548,39 @@ pub proof fn no_service_lapses_between_runs(
   require policy.owes_on(day, service, billed)
   require if policy.owes(service, billed) { policy.owes_through(day, service, billed) }
 
-  claim match policy.decide(service, billed, current) {
-    :leave => runs_on(day, current)
-    :correct(action, row) => action != :stop and runs_on(day, row)
-    :refer(_) => true
+  claim if policy.decide(service, billed, current) returns verdict {
+    match verdict {
+      :leave => runs_on(day, current)
+      :correct(action, row) => action != :stop and runs_on(day, row)
+      :refer(doubt) => policy.is_reported(doubt, service, billed, current, passes)
+        or runs_on(day, current)
+        or not (policy.owes(service, billed)
+          or policy.owes_on(current.term.last + 1, service, billed))
+    }
   }
 
   prove if policy.owes(service, billed) and current.term.last < day {
     policy.owes_through(current.term.last + 1, service, billed)
+  }
+}
+
+// A paying reader who is locked out is let in, or is in the report, whatever passes the desk names.
+pub proof fn no_lockout_goes_unseen(
+  policy: Policy,
+  service: Service,
+  billed: [Row],
+  current: Row?,
+  passes: [Text],
+) {
+  require is_in_date_order(billed)
+  require policy.owes(service, billed) and policy.is_shut_out(service, billed, current)
+
+  claim if policy.decide(service, billed, current) returns verdict {
+    match verdict {
+      :leave => false
+      :correct(action, row) => action != :stop and not policy.is_shut_out(service, billed, row)
+      :refer(doubt) => policy.is_reported(doubt, service, billed, current, passes)
+    }
   }
 }
 

@@ -29,7 +29,7 @@ spec fn Entry.is_for(self, number: u64) -> Bool {
 }
 
 // Whether this is one of the rows that the subscriber will be judged by.
-spec fn Entry.has(self, row: Row) -> Bool {
+pub spec fn Entry.has(self, row: Row) -> Bool {
   match self {
     :one(only) => only == row
     :several(terms) => terms.rows.has(row)
