@@ -146,8 +146,4 @@ pub proof fn passes_affect_only_their_holders(
   prove if subscriber.billing is :several(terms) {
     every row in terms.in_date_order() { subscriber.billing.has(row) and not passes.has(row.plan) }
   }
-
-  prove if subscriber.billing is :one(row) { subscriber.billing.has(row) }
-  prove if subscriber.access is :one(row) { subscriber.access.has(row) }
-  prove if subscriber.delivery is :one(row) { subscriber.delivery.has(row) }
 }

@@ -69,6 +69,7 @@ fn Policy.join_holds(self, billed: [Row]) -> Holds {
 
   holds.sort_by(hold => hold.first)
 
+  // From here on, the proof needs only these holds, and not the terms that they came from.
   prove every day: Day { @is_away_on(day, billed) == holds.any(hold => hold.has(day)) }
 
   var joined = holds.first() else return :at_most_one(none)
@@ -557,10 +558,6 @@ pub proof fn no_service_lapses_between_runs(
         or not (policy.owes(service, billed)
           or policy.owes_on(current.term.last + 1, service, billed))
     }
-  }
-
-  prove if policy.owes(service, billed) and current.term.last < day {
-    policy.owes_through(current.term.last + 1, service, billed)
   }
 }
 
