@@ -37,6 +37,15 @@ no two share a day. A service is then followed across them, so an early renewal 
 
     1 access: change (billing has digital 2027-01-01 to 2027-01-31, then digital 2027-02-01 to 2027-02-28; access has digital 2027-01-01 to 2027-01-31)
 
+A plan that the desk doesn't list goes to a person every day. If it's a free pass that you set up by
+hand, name it in desk.json, exactly as the exports spell it:
+
+    "passes": ["staff", "library"]
+
+Its cases are then left out of the report, and don't make the exit code 1. What's sent doesn't change.
+A case is still listed if a reader who has paid is locked out of that service, or it's about to lapse,
+since only a person can put that right. The run doesn't start if a pass is also one of the desk's plans.
+
 **An export** prints CSV rows with no header, in numeric order of subscriber. It then prints `END,`
 and the number of rows, and exits with 0. Days are YYYY-MM-DD, and a range includes both ends.
 Billing's range is what was paid for. Both hold cells are empty if there's no vacation hold.
@@ -68,16 +77,20 @@ For one subscriber's rows, on any day and with any settings:
   service is owed without a break, across terms and grace, and every day up to the end of the row that
   it replaces, and no other. So only a stop takes days off the end of a row, whether it's running or
   still to come.
-- Unless it goes to a person, a service that's running today, with any correction applied, runs on
+- Unless it's listed for a person, a service that's running today, with any correction applied, runs on
   each of the next two days, for as long as today's billing rows owe it without a break. So it doesn't
   lapse on those days, even if tomorrow's run fails.
 - A start or a change keeps every remaining day of a vacation hold on any term, and adds no hold but
   billing's.
 - A case goes to a person exactly if NOTES.md gives a reason, and the reason that's named is true.
-  Otherwise a service that's owed and isn't running is started, unless it's delivery during a hold.
+  The exception is a case whose reason is one of the desk's passes, which is listed exactly if a reader
+  who has paid is locked out, or their service is about to lapse. If there's no reason to ask a person,
+  a service that's owed and isn't running is started, unless it's delivery during a hold.
   A running one is stopped if it isn't owed, and changed if it has the wrong plan, an early end or a
   missing hold. An end is early if it's before the end of the last term in that unbroken stretch, or
   is today or tomorrow with days of grace still to follow. Nothing else is corrected.
+- A paying reader who is locked out is let in or listed for a person, whatever passes the desk names.
+- Naming passes changes no correction, and nothing at all for a reader who has no row on one.
 - Once a correction is applied, another run that day finds nothing more for that service.
 - Any of a subscriber's rows in one export that differ make a conflict, except that with renewals,
   billing's do so only if they share a day. A conflict is a case for a person, and its subscriber gets
@@ -89,8 +102,8 @@ These stop at the findings, before they're written to the temporary file.
 For a run:
 - An export's lines are accepted exactly if they're rows in order, then the right count, then nothing.
   Nobody is judged until all three exports have moved past their number, or on another's rows.
-- The rules are given the run's day, and the desk's days of grace, plans and limit. The walk is given
-  its `renewals`.
+- The rules are given the run's day, and the desk's days of grace, plans, passes and limit. The walk is
+  given its `renewals`.
 - No update is started until all three exports have closed that way, three export commands have
   exited with 0, and printing the report has succeeded. None is started in a dry run, and any other
   run takes an exclusive lock before it starts the exports.
@@ -116,7 +129,7 @@ Stet's own libraries on trust.
 - **With renewals:** which terms the report shows, which two rows a conflict shows, that reordering
   billing's rows doesn't change who has a conflict, and that the setting changes nothing for a reader
   with one term.
-- **The options:** reading them, and the message and exit code when they're refused.
+- **The options and desk.json:** reading them, and the message and exit code when they're refused.
 - **Processes:** pipes, timeouts, signals, and that the lock is held until the run ends. These run
   against simulated faults and overlapping runs in src/main.tests, and against real processes in test/.
 - **That the exports aren't loaded whole.** test/large.sh, test/memory.sh and test/renewals.sh pipe
