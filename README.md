@@ -67,56 +67,62 @@ It has to read all of its input and exit with 0. Input with no `END` line was cu
 [NOTES.md](NOTES.md) says exactly who gets which correction.
 
 ## What's proved
-For one subscriber's rows, on any day and with any settings:
-- A service is never stopped or shortened while it's paid for or in grace, and no other is started.
-  Nobody is stopped whose current term is still to come, or who has a present or future term on a plan
-  that the desk doesn't list. Nor is a service that a term to come includes. A row on an unlisted plan
-  is never stopped or replaced before it has run out.
-- Adding a term that begins after today never leads to a stop that wouldn't be found without it.
-- A start or a change gives the plan of today's term. From today on, it gives every day that the
-  service is owed without a break, across terms and grace, and every day up to the end of the row that
-  it replaces, and no other. So only a stop takes days off the end of a row, whether it's running or
-  still to come.
-- Unless it's listed for a person, a service that's running today, with any correction applied, runs on
-  each of the next two days, for as long as today's billing rows owe it without a break. So it doesn't
-  lapse on those days, even if tomorrow's run fails.
-- A start or a change keeps every remaining day of a vacation hold on any term, and adds no hold but
+The proofs cover the decisions, and the order of a run's steps. Reading the exports' text, handing each
+reader's rows and conflicts to the rules, and carrying the decisions into the report and the updates
+are only tested. Stet's own libraries are taken on trust.
+
+A *service* is website access or delivery, and a *term* is one billing row. A service is *owed* on a
+day if the reader has paid for a plan that includes it, or is in that plan's days of grace. They're
+*locked out* if it's owed today but isn't running or is on hold, unless it's delivery and billing has
+them on hold today.
+
+For each reader, on any day and with any settings:
+- A service that's owed is never stopped, and one that isn't owed is never started.
+- A reader who is locked out is let in or listed for a person, whatever passes the desk names.
+- A running service doesn't run out in the next two days while it's still owed, unless it's listed for
+  a person. That holds even if tomorrow's run fails. It goes by today's billing rows, up to the first
+  day that they don't owe.
+- A service is never stopped if a term to come includes it, or if the reader is between terms or
+  waiting for their first.
+- Paying ahead never adds a stop to today's run. But a smaller plan ends the old one's grace when it
+  begins, and can bring a stop then.
+- A reader with a present or future term on a plan that the desk doesn't list is never stopped. A
+  service on such a plan is never stopped or replaced before it has run out.
+- A start or a change gives the plan of today's term. It runs for as long as the service is owed
+  without a break, or to the end of the row that it replaces if that's later. So only a stop takes
+  days off the end of a row.
+- A start or a change of delivery keeps every remaining day of a vacation hold, and adds no hold but
   billing's.
 - A case goes to a person exactly if NOTES.md gives a reason, and the reason that's named is true.
-  The exception is a case whose reason is one of the desk's passes, which is listed exactly if a reader
-  who has paid is locked out, or their service is about to lapse. If there's no reason to ask a person,
-  a service that's owed and isn't running is started, unless it's delivery during a hold.
-  A running one is stopped if it isn't owed, and changed if it has the wrong plan, an early end or a
-  missing hold. An end is early if it's before the end of the last term in that unbroken stretch, or
-  is today or tomorrow with days of grace still to follow. Nothing else is corrected.
-- A paying reader who is locked out is let in or listed for a person, whatever passes the desk names.
+- If that reason is one of the desk's passes, the case is left out unless a paying reader is locked
+  out, or their service is about to run out. So a pass can hide a wrong plan or a missing hold.
 - Naming passes changes no correction, and nothing at all for a reader who has no row on one.
+- Apart from passes and cases for a person, these corrections are always found, and no others:
+  - a start, if the service is owed and isn't running, unless it's delivery during a hold
+  - a stop, if it's running and isn't owed
+  - a change, if it's running and owed, but has the wrong plan, lacks a hold, or ends too early by the
+    rule in NOTES.md
 - Once a correction is applied, another run that day finds nothing more for that service.
-- Any of a subscriber's rows in one export that differ make a conflict, except that with renewals,
-  billing's do so only if they share a day. A conflict is a case for a person, and its subscriber gets
-  no correction. Otherwise each service is judged once, on its own row and all of billing's terms,
-  and the order of those terms makes no difference.
-
-These stop at the findings, before they're written to the temporary file.
+- Two different rows for a reader in one export are a conflict. With renewals, billing's conflict only
+  if they share a day. A conflict goes to a person, and that reader gets no correction.
+- If there's no conflict, each service is judged once, on its own row and all of billing's terms,
+  whatever their order.
 
 For a run:
-- An export's lines are accepted exactly if they're rows in order, then the right count, then nothing.
-  Nobody is judged until all three exports have moved past their number, or on another's rows.
-- The rules are given the run's day, and the desk's days of grace, plans, passes and limit. The walk is
-  given its `renewals`.
-- No update is started until all three exports have closed that way, three export commands have
-  exited with 0, and printing the report has succeeded. None is started in a dry run, and any other
-  run takes an exclusive lock before it starts the exports.
-- With `--date`, no update is started without `--send`.
-- Each stop that's recorded is counted, and if the count exceeds the limit, no line is made for one.
-  Every other correction is approved. That each approved one reaches its update is only tested.
-- The program makes no blocking print while a command is running. After the report or a message, it
-  starts no update until a wait has ended without being interrupted.
-- A run that ends as not started, or with nothing sent, has started no update. One that ends as done
-  has tried both systems, unless it's a dry run, and each update that it started exited with 0.
-
-These start at lines that have been parsed, and stop before the text that's written. They take
-Stet's own libraries on trust.
+- An export is accepted exactly if it has rows in order, then the right count, then nothing.
+- Nobody is judged on another reader's rows, or until all three exports have moved past their number.
+- Every reader is judged as of the same day, by the desk's days of grace, plans, passes and `renewals`.
+- No update starts until all three exports have been accepted, their commands have exited with 0, and
+  the step that prints the report has finished. That a failed print stops the run is only tested.
+- No update starts in a dry run, or with `--date` and no `--send`.
+- Any run but a dry run takes a lock before it starts the exports. That this keeps a second run out of
+  the folder is only tested.
+- Every stop is counted, and if the count exceeds the desk's limit, all of them are held back. The
+  limit holds back nothing else.
+- A print that nobody is reading can't block the program while a command is running. After a print, it
+  checks for a signal before it starts an update.
+- A run that ends as "not started" or "nothing was sent" has started no update. One that ends as "done"
+  has gone through both systems, unless it's a dry run, and each update that it started exited with 0.
 
 ## What's only tested
 - **From the exports' text to the updates' text:** reading and writing CSV and dates, which command
@@ -130,8 +136,9 @@ Stet's own libraries on trust.
   billing's rows doesn't change who has a conflict, and that the setting changes nothing for a reader
   with one term.
 - **The options and desk.json:** reading them, and the message and exit code when they're refused.
-- **Processes:** pipes, timeouts, signals, and that the lock is held until the run ends. These run
-  against simulated faults and overlapping runs in src/main.tests, and against real processes in test/.
+- **Processes:** pipes, timeouts, signals, and that the lock is on the desk's folder and is held until
+  the run ends. These run against simulated faults and overlapping runs in src/main.tests, and against
+  real processes in test/.
 - **That the exports aren't loaded whole.** test/large.sh, test/memory.sh and test/renewals.sh pipe
   millions of rows through the built program, and fail if it takes over 16 MB of memory.
 
