@@ -16,6 +16,13 @@ set_command() {
   sed -i "s|\"$1\"|\"exec sh $2.sh\"|" desk/desk.json
 }
 
+# Replaces one of the example's commands with a line for the program's own shell: set_line OLD NEW
+set_line() {
+  in_json=$(printf '%s' "$2" | sed 's/["\\]/\\&/g')
+  settings=$(cat desk/desk.json)
+  printf '%s"%s"%s\n' "${settings%%\"$1\"*}" "$in_json" "${settings#*\"$1\"}" > desk/desk.json
+}
+
 # Runs the program with these options, keeps what it prints in out and err, and checks its exit code.
 expect_exit() {
   expected_code=$1

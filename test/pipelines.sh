@@ -1,0 +1,36 @@
+#!/bin/sh
+# Runs commands that are pipelines. Each is written in desk.json itself, and not in a script.
+set -eu
+. "$(dirname "$0")/helpers.sh"
+
+add_count="awk '{ print } END { print \"END,\" NR }'"
+
+# Billing's query dies after one row, and the next stage adds the count.
+new_desk
+set_line 'cat billing.csv' "(head -n 1 billing.csv; exit 1) | $add_count"
+expect_exit 3
+expect_nothing_sent
+expect_text err 'the billing export failed: it ended with status 1'
+
+# A stage in the middle loses rows.
+new_desk
+set_line 'cat access.csv' "cat access.csv | (head -n 2; cat > /dev/null; exit 5) | $add_count"
+expect_exit 3
+expect_nothing_sent
+expect_text err 'the access export failed: it ended with status 5'
+
+# An update fails in front of its log. The other system still gets its corrections.
+new_desk
+set_line 'cat > access.sent' '(cat > /dev/null; exit 1) | tee update.log'
+expect_exit 4
+expect_text err 'the access update failed: it ended with status 1'
+expect_text desk/delivery.sent END,1
+
+# No stage fails, but for a grep that finds nothing, which its command handles.
+new_desk
+set_line 'cat billing.csv' "grep -v END billing.csv | $add_count"
+set_line 'cat delivery.csv' "(grep nobody delivery.csv || true) | $add_count"
+set_line 'cat > access.sent' 'cat | tee access.sent'
+expect_exit 1
+expect_text desk/access.sent start,1002,
+expect_text desk/delivery.sent start,1001,
