@@ -34,3 +34,33 @@ set_line 'cat > access.sent' 'cat | tee access.sent'
 expect_exit 1
 expect_text desk/access.sent start,1002,
 expect_text desk/delivery.sent start,1001,
+
+# Prints a pipeline whose three stages each do all of their work. The stage with this number then
+# fails, so only its status shows that anything is wrong: pipeline FIRST LAST NUMBER FAILURE
+pipeline() {
+  case $3 in
+    1) printf '%s' "($1; $4) | cat | $2" ;;
+    2) printf '%s' "$1 | (cat; $4) | $2" ;;
+    3) printf '%s' "$1 | cat | ($2; $4)" ;;
+  esac
+}
+
+# Whichever stage of whichever command fails, and however it fails, so does the command.
+for failure in 'exit 1' 'exit 255' 'no-such-program' 'exec sh -c "kill -9 \$\$"'; do
+  for stage in 1 2 3; do
+    for system in billing access delivery; do
+      new_desk
+      set_line "cat $system.csv" "$(pipeline "cat $system.csv" cat $stage "$failure")"
+      expect_exit 3
+      expect_nothing_sent
+      expect_text err "the $system export failed: it ended with status"
+    done
+
+    for system in access delivery; do
+      new_desk
+      set_line "cat > $system.sent" "$(pipeline cat "cat > $system.sent" $stage "$failure")"
+      expect_exit 4
+      expect_text err "the $system update failed: it ended with status"
+    done
+  done
+done
