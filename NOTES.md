@@ -9,6 +9,7 @@ are still listed, as "Passes" below says. To leave them out too, those rules wou
 
 ## Rules that must always hold
 1. If an export fails, lacks its closing count or goes out of order, nothing is sent to any system.
+   That includes a failure in any stage of its pipeline, unless the command handles it.
 2. If it's run every day and its corrections are applied, a reader who has paid or is in grace never
    loses a running service that their plan includes, unless their case was listed for a person.
    No correction takes a service that their plan includes from a reader who has paid, or is in the

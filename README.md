@@ -30,7 +30,18 @@ sends them as of that date. Giving both is refused. `--timeout 30m` limits each 
 
 ## Setting it up
 The folder has a desk.json like [example/desk.json](example/desk.json), with the days of grace, the
-removal limit, what each plan includes, and five commands, which `/bin/sh` runs in that folder.
+removal limit, what each plan includes, and five commands, which run in that folder.
+
+The commands are run by `/bin/bash`, with `pipefail` set and no startup files. So a command fails if any
+stage of its pipeline does, unless it handles that itself, as in `(grep daily rows.csv || true) | sort`.
+A stage that's cut off by a later `head` has failed too. **These failures still go unseen:**
+
+| A failure | As in | To have it count |
+|-|-|-|
+| inside a script or another shell | `./export.sh` or `ssh host 'query \| sort'` | Run that by bash too, after `set -e -o pipefail` |
+| before a `;` or a line break, even in a pipeline | `query \| sort; echo END,5` | Write `&&` |
+| inside `$(…)` or `<(…)`, or in the background | `sort <(query)` | Write a pipeline |
+| of a program that exits with 0 anyway | | Check its output in a later stage |
 
 With `"renewals": true` there too, billing may list many terms for a reader, in any order, so long as
 no two share a day. A service is then followed across them, so an early renewal is no longer a conflict:
@@ -136,7 +147,7 @@ For a run:
   billing's rows doesn't change who has a conflict, and that the setting changes nothing for a reader
   with one term.
 - **The options and desk.json:** reading them, and the message and exit code when they're refused.
-- **Processes:** pipes, timeouts, signals, and that the lock is on the desk's folder and is held until
+- **Processes:** pipes, a failed stage of a pipeline, timeouts, signals, and that the lock is on the desk's folder and is held until
   the run ends. These run against simulated faults and overlapping runs in src/main.tests, and against
   real processes in test/.
 - **That the exports aren't loaded whole.** test/large.sh, test/memory.sh and test/renewals.sh pipe

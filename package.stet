@@ -4,6 +4,6 @@ stet 55 sha384:26ddffcae810c9e652173bd82c143449b901fbec22662ef3d37be99e9c436ea6b
 limits src/main.stet
   may read /etc/localtime, /usr/share/zoneinfo
   may edit $1
-  may run /bin/sh -c *
+  may run /bin/bash --norc -p -o pipefail -c *
   only src/commands may use programs
   only src/commands may use exec.any_program

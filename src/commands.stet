@@ -3,6 +3,10 @@ import exec
 import net
 import tasks
 
+// With pipefail, a pipeline fails if any stage does. --norc and -p keep bash from running the
+// user's startup files first, which could turn that off or move to another folder.
+const shell_options: List<Text> = ["--norc", "-p", "-o", "pipefail", "-c"]
+
 // `name` says which command it was, as in "billing export".
 pub data CommandFailed { name: Text, reason: Text }
 
@@ -43,7 +47,7 @@ fn Job.run(self, input: exec.Stdio, output: exec.Stdio, timeout: Duration) {
 
   // A write to this only makes its own task wait. If standard error is gone, the output is dropped.
   stderr = Exec.standard_stream(:error)
-  command = exec.any_program("/bin/sh", ["-c", @shell_line])
+  command = exec.any_program("/bin/bash", shell_options + [@shell_line])
   ended = exec.run_streaming(command, options, timeout, chunk => {
     if stderr is :ok(stream) { _ = Net.write(stream, chunk) }
   }) catch e {

@@ -41,7 +41,7 @@ const stops = ["access", "delivery"]
   })
   .join("")
 
-fn set_command(line: Str, script: Script) { Exec.register("/bin/sh", script, [line]) }
+fn set_command(line: Str, script: Script) { Exec.register("/bin/bash", script, [line]) }
 fn set_export(line: Str, text: Str) { set_command(line, Script { steps: [:stdout(text)] }) }
 
 fn at_the_desk(scene: fn()) {

@@ -64,3 +64,11 @@ for failure in 'exit 1' 'exit 255' 'no-such-program' 'exec sh -c "kill -9 \$\$"'
     done
   done
 done
+
+# The user's startup files can't hide a failure. Bash would read .bashrc in a run that ssh started.
+new_desk
+set_line 'cat billing.csv' '(cat billing.csv; exit 1) | cat'
+echo 'set +o pipefail' > .bashrc
+export HOME="$PWD" BASH_ENV="$PWD/.bashrc" SSH_CLIENT=client SHLVL=0
+expect_exit 3
+expect_nothing_sent
