@@ -1,5 +1,6 @@
 // who-gets-the-paper FOLDER [OPTIONS]
 import cli
+import exec
 import io
 import sockets
 import system
@@ -24,6 +25,11 @@ claim before Job.feed(_, _) {
 
 // There's no other way to run a command, and only the comparison runs an export.
 claim never uses programs except [Run.compare, Job.feed]
+
+// A name can come to mean another desk at any moment, so a command only starts in an open folder.
+claim before exec.run_streaming(_, start, _, _, _, _) {
+  start.open_folder is not none and start.folder is none
+}
 
 const program = "who-gets-the-paper"
 
