@@ -30,6 +30,8 @@ are still listed, as "Passes" below says. To leave them out too, those rules wou
 13. A reader with only one term is judged and reported the same way with or without `renewals`.
 14. Naming passes never changes what's sent to access or delivery, or how many removals are counted.
 15. A reader who has no row on a pass is reported the same way with or without `passes`.
+16. Corrections go only to the desk whose exports called for them. A command runs in the folder whose
+    settings were read, or not at all.
 
 ## Other rules
 What's owed:
@@ -113,6 +115,10 @@ Commands:
   An update may be killed at once, so that it can't act on part of a batch. The program then ends by
   that signal, within 15 seconds even if it's stuck on a print. A signal in the instant before an
   update starts interrupts that update.
+- Once the folder's name no longer leads to it, no further update starts, since an update may reach the
+  desk by that name. It says so, and exits with 3, or 4 if an update had started. That's only checked
+  for a system that has corrections, so a dry run ends as usual.
+- If desk.json or the folder is replaced in the instant that the settings are read, no command is run.
 - desk.json can't be a link to a file outside the folder.
 - `--date`, even with today's date, needs `--dry-run` or `--send`, and no run may have both. Otherwise
   no command is run, no report is printed, and it exits with 2 and a message that names both.

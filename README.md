@@ -25,12 +25,14 @@ sends them as of that date. Giving both is refused. `--timeout 30m` limits each 
 | 0 | Done, and nothing needs a person |
 | 1 | Done, and some cases or held removals need a person |
 | 2 | Not started, because of a bad option or setting, or because another run is using the folder |
-| 3 | Nothing was sent, because an export was bad, or the findings or the report couldn't be written |
-| 4 | An update failed. The next run finds whatever is still wrong |
+| 3 | Nothing was sent, because an export was bad, the folder was moved or replaced, or the findings or the report couldn't be written |
+| 4 | An update failed, or one had started and the other couldn't. The next run finds whatever is still wrong |
 
 ## Setting it up
 The folder has a desk.json like [example/desk.json](example/desk.json), with the days of grace, the
-removal limit, what each plan includes, and five commands, which run in that folder.
+removal limit, what each plan includes, and five commands, which run in that folder. If it's moved or
+replaced during a run, no further update starts. A command that's already running stays in the old
+folder, so have it name the desk's files by relative paths.
 
 The commands are run by `/bin/bash`, with `pipefail` set and no startup files. So a command fails if any
 stage of its pipeline does, unless it handles that itself, as in `(grep daily rows.csv || true) | sort`.
@@ -128,6 +130,9 @@ For a run:
 - No update starts in a dry run, or with `--date` and no `--send`.
 - Any run but a dry run takes a lock before it starts the exports. That this keeps a second run out of
   the folder is only tested.
+- Every command is started in a folder that's held open, and never by a folder's name. The settings
+  are checked against the open folder before the exports, and the name before each update. That those
+  checks are right, and that it's the same folder throughout, is only tested.
 - Every stop is counted, and if the count exceeds the desk's limit, all of them are held back. The
   limit holds back nothing else.
 - A print that nobody is reading can't block the program while a command is running. After a print, it
@@ -147,7 +152,7 @@ For a run:
   billing's rows doesn't change who has a conflict, and that the setting changes nothing for a reader
   with one term.
 - **The options and desk.json:** reading them, and the message and exit code when they're refused.
-- **Processes:** pipes, a failed stage of a pipeline, timeouts, signals, and that the lock is on the desk's folder and is held until
+- **Processes:** pipes, a failed stage of a pipeline, timeouts, signals, a folder that's swapped, and that the lock is on the desk's folder and is held until
   the run ends. These run against simulated faults and overlapping runs in src/main.tests, and against
   real processes in test/.
 - **That the exports aren't loaded whole.** test/large.sh, test/memory.sh and test/renewals.sh pipe

@@ -1,5 +1,6 @@
 // Runs the desk's shell commands, and connects them to this program with pipes.
 import exec
+import io
 import net
 import tasks
 
@@ -14,7 +15,7 @@ CommandFailed is Shown {
   fn text(self) -> Text { "the {@name} failed: {@reason}" }
 }
 
-pub data Job { name: Text, shell_line: Text, folder: Path, timeout: Duration }
+pub data Job { name: Text, shell_line: Text, folder: read io.Folder, timeout: Duration }
 
 fn Job.failure(self, reason: Str) -> CommandFailed { CommandFailed { name: @name, reason } }
 
@@ -40,9 +41,10 @@ fn Job.run(self, input: exec.Stdio, output: exec.Stdio, timeout: Duration) {
     input,
     output,
     error: :inherit,
-    folder: @folder,
     group: :tree(1s),
     input_permit: exec.any_input(),
+  }.in_folder(@folder.handle) catch e {
+    fail @failure("couldn't enter the folder: {e}")
   }
 
   // A write to this only makes its own task wait. If standard error is gone, the output is dropped.

@@ -1,6 +1,8 @@
 // The circulation desk's settings, which are in desk.json in its folder.
+import io
 import json { Json }
 import settings
+import ./folders { Folder }
 import ./policy { Service }
 import ./rows { System }
 
@@ -21,6 +23,26 @@ pub data Desk is Json {
 } where passes.all(name => not plans.has(name)), "passes can't name one of the desk's plans"
 
 pub fn load(folder: Path) -> Desk { settings.json_file<Desk>("{folder}/desk.json") }
+
+pub data Replaced {}
+
+Replaced is Shown {
+  fn text(self) -> Text {
+    "desk.json or its folder was replaced while it was being read"
+  }
+}
+
+// Fails unless these are the open folder's settings. `load` goes by the folder's name, which may
+// have led to another just then.
+pub fn Desk.check_is_in(self, folder: Folder) {
+  text = folder.opened.read_text("desk.json") catch io.Error { reason: :link, .. } {
+    // An open folder follows no link by itself.
+    target = io.real_path("{folder.path}/desk.json")
+    folder.opened.read_text(folder.path.relative_path_of(target) catch _ { fail Replaced {} })
+  }
+
+  if json.try_decode<Desk>(text) != self { fail Replaced {} }
+}
 
 pub fn Exports.command(self, system: System) -> Str {
   match system {

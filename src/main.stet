@@ -9,6 +9,7 @@ import time
 import zone
 import ./commands { Job }
 import ./desk
+import ./folders { Folder }
 import ./policy { Service }
 import ./reconcile { Run }
 import ./updates { Batch }
@@ -30,6 +31,14 @@ claim never uses programs except [Run.compare, Job.feed]
 claim before exec.run_streaming(_, start, _, _, _, _) {
   start.open_folder is not none and start.folder is none
 }
+
+// An update's own commands may reach the desk by name, so that's checked anew before each one.
+claim before Job.feed(_, _) {
+  last Folder.check_in_place returned _ and Folder.check_in_place.calls.size > Job.feed.calls.size
+}
+
+// The exports are only run for settings that were found in the open folder.
+claim before commands.Producer.run(_) { desk.Desk.check_is_in returned _ }
 
 const program = "who-gets-the-paper"
 
@@ -68,11 +77,11 @@ fn Options.refusal(self) -> Text? {
 }
 
 fn prepare(options: Options) -> Run {
-  folder = options.folder.path()
+  path = options.folder.path()
   today = options.date else zone.local(system.time_zone()).to_local(Clock.now()).date
   Run {
-    desk: desk.load(folder),
-    folder,
+    desk: desk.load(path),
+    folder: Folder.open(path),
     today: today.day_number(),
     timeout: options.timeout else forever,
   }
@@ -83,9 +92,10 @@ fn give_up(reason: Str) -> Outcome {
   :nothing_sent
 }
 
-// Returns whether every update succeeded. One system's trouble doesn't hold up the other's readers.
-fn send_all(run: Run, batch: Batch) -> Bool {
-  var all_sent = true
+// Returns how the run ends, unless every update succeeded. One system's trouble doesn't hold up the
+// other's readers.
+fn send_all(run: Run, batch: Batch) -> Outcome? {
+  var all_sent = true, has_started = false
   for service in Service.all {
     // This wait lets in a signal that came during a print. `is_canceled` wouldn't know of it yet.
     if Timer.sleep(1ms) is not :woke {
@@ -94,8 +104,18 @@ fn send_all(run: Run, batch: Batch) -> Bool {
       continue
     }
 
-    count = run.update(service, batch) catch e {
-      say("{e}; {service} may have applied some, all or none of its corrections")
+    var is_started = false
+    count = run.update(service, batch, () => {
+      run.folder.check_in_place()
+      is_started = true
+      has_started = true
+    }) catch e {
+      if is_started {
+        say("{e}; {service} may have applied some, all or none of its corrections")
+      } else {
+        say("{e}; no corrections were sent to {service}")
+      }
+
       all_sent = false
       continue
     }
@@ -105,7 +125,7 @@ fn send_all(run: Run, batch: Batch) -> Bool {
     }
   }
 
-  all_sent
+  if all_sent { none } else if has_started { :update_failed } else { :nothing_sent }
 }
 
 fn reconcile_folder(options: Options) -> Outcome {
@@ -113,7 +133,7 @@ fn reconcile_folder(options: Options) -> Outcome {
   claim if options.date is not none and not options.send { Job.feed never called }
 
   // A run that may send takes the lock before it reads anything that another could make stale.
-  claim before Run.compare(_) { options.dry_run or io.lock(shared: false) returned _ }
+  claim before Run.compare(_) { options.dry_run or io.Folder.lock(shared: false) returned _ }
 
   // The exit code tells the truth about what was sent.
   claim if result is :not_started | :nothing_sent { Job.feed never called }
@@ -134,7 +154,7 @@ fn reconcile_folder(options: Options) -> Outcome {
   }
 
   // Two runs at once would both see the same drift, and both correct it.
-  _lock = (if options.dry_run { none } else { io.lock("{run.folder}/", 0s) }) catch e {
+  _lock = (if options.dry_run { none } else { run.folder.opened.lock(0s) }) catch e {
     say(if e.reason is :busy { "another run is using {options.folder}" } else { "{e}" })
     return :not_started
   }
@@ -143,7 +163,7 @@ fn reconcile_folder(options: Options) -> Outcome {
 
   // The report comes first, so that no correction is made without a record of it.
   cases = reconcile.print_report(batch) catch e { return give_up("{e}") }
-  if not options.dry_run and not send_all(run, batch) { return :update_failed }
+  if not options.dry_run and send_all(run, batch) is some(failure) { return failure }
   if cases > 0 { :needs_person } else { :settled }
 }
 

@@ -815,6 +815,28 @@ test "of three runs that start together, only one reads the exports and sends co
   })
 }
 
+// Puts a copy of the desk in its place.
+fn replace_the_desk() {
+  scenarios.main_host().run_function(() => io.rename("desk", "trial"))
+  write_file("desk/desk.json", desk_json)
+}
+
+test "once a desk is replaced, its run starts no update, and the new desk's run goes ahead" {
+  (slow, exit_code, updates) = each(("billing", 3, 0), ("update-access", 4, 1))
+  at_the_desk(() => {
+    steps: List<exec.ScriptStep> = if updates == 0 { [:stdout(billing)] } else { [:read_to_end] }
+    set_command(slow, Script { steps: steps + [:sleep(10m)] })
+    first = start_command(arguments)
+    wait(1m)
+    replace_the_desk()
+    second = start_command(arguments)
+    expect first.wait_for_exit(1h) == exit_code and second.wait_for_exit(1h) == 0
+    expect first.stderr().ends_with("was moved or replaced; no corrections were sent to delivery\n")
+    expect Exec.calls.count(words => words.has("update-access")) == updates + 1
+    expect Exec.calls.count(words => words.has("update-delivery")) == 1
+  })
+}
+
 test "a signal during the exports stops them, and nothing is sent" {
   at_the_desk(() => {
     set_command("access", Script { steps: [:stdout(access), :sleep(1h)] })

@@ -4,6 +4,7 @@ import tasks
 import ./commands { Job, Producer }
 import ./desk { Desk }
 import ./findings { Finding }
+import ./folders { Folder }
 import ./policy { Policy, Service }
 import ./report
 import ./rows { Day, System }
@@ -11,10 +12,10 @@ import ./spool { Spool }
 import ./updates { Batch }
 import ./walk
 
-pub data Run { desk: Desk, folder: Path, today: Day, timeout: Duration }
+pub data Run { desk: Desk, folder: Folder, today: Day, timeout: Duration }
 
 fn Run.job(self, name: Str, shell_line: Str) -> Job {
-  Job { name, shell_line, folder: @folder, timeout: @timeout }
+  Job { name, shell_line, folder: @folder.opened, timeout: @timeout }
 }
 
 // Runs the three exports together. The first thing to go wrong stops them all, and the findings
@@ -37,8 +38,9 @@ pub fn Run.compare(self) -> Batch {
       and passes == @desk.passes
   }
 
+  @desk.check_is_in(@folder)
   rules = Policy { today: @today, grace_days: @desk.grace_days, plans: @desk.plans }
-  var found = Spool.create(@folder)
+  var found = Spool.create(@folder.opened)
   producers = System.all.map(system => {
     Producer.new(@job("{system} export", @desk.exports.command(system)))
   })
@@ -85,6 +87,11 @@ pub fn print_report(batch: Batch) -> Int {
 }
 
 // Returns how many corrections were sent.
-pub fn Run.update(self, service: Service, batch: Batch) -> Int {
-  batch.send(service, @job("{service} update", @desk.updates.command(service)))
+pub fn Run.update<E>(
+  self,
+  service: Service,
+  batch: Batch,
+  last_check: fn() fails E | io.Error,
+) -> Int {
+  batch.send(service, @job("{service} update", @desk.updates.command(service)), last_check)
 }

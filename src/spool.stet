@@ -1,6 +1,6 @@
 // Holds the findings until the exports have ended. Every subscriber may have some, so they're kept
 // on disk, in a file with no name that the kernel frees however the program ends.
-import file_changes
+import codec
 import io
 import json { Json }
 import ./findings { Correction, Finding }
@@ -11,7 +11,12 @@ data Record is Json { finding: Finding }
 
 pub unique type Spool { pub readonly removals: Size = 0, file: io.File, unwritten: Text = "" }
 
-pub fn Spool.create(folder: Path) -> Spool { Spool { file: file_changes.create_unnamed(folder) } }
+pub fn Spool.create(folder: io.Folder) -> Spool {
+  name = "tmp-{codec.hex(Random.bytes(16))}"
+  file = folder.create_new(name, replacing: none, mode: 0o600)
+  folder.remove(name, durable: false)
+  Spool { file }
+}
 
 pub fn Spool.add(edit self, take finding: Finding) {
   spec is_stop = (old finding) is :correction(Correction { action: :stop, .. })

@@ -18,7 +18,7 @@ fn correction(subscriber: u64) -> Finding {
 test "findings read back in order, again and again, whether or not they reached the file" {
   count = each(0, 2, 1000)
   added = List.filled_by(count, index => correction(u64(index)))
-  var spool = Spool.create(".")
+  var spool = Spool.create(io.Folder.open_to_edit("."))
   for finding in added { spool.add(finding) }
   expect spool.removals == count / 2
   expect (spool.file.size() > 0) == (count == 1000)
@@ -31,7 +31,7 @@ test "findings read back in order, again and again, whether or not they reached 
 }
 
 test "any finding reads back as it was" (added: List<Finding>) {
-  var spool = Spool.create("."), seen = List<Finding>()
+  var spool = Spool.create(io.Folder.open_to_edit(".")), seen = List<Finding>()
   for finding in added { spool.add(finding) }
   spool.each(finding => seen.push(finding))
   expect seen == added

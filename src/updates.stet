@@ -1,5 +1,6 @@
 // Sends a system its corrections, apart from removals when those exceed the desk's limit.
 import csv
+import io
 import ./commands { Job }
 import ./findings { Correction, Finding }
 import ./policy { Service }
@@ -37,8 +38,9 @@ fn format_line(correction: Correction) -> Text {
   line
 }
 
-// Returns how many corrections were sent. The command isn't run if there are none.
-pub fn Batch.send(self, service: Service, job: Job) -> Int {
+// Returns how many corrections were sent. The command isn't run if there are none, or if
+// `last_check` fails.
+pub fn Batch.send<E>(self, service: Service, job: Job, last_check: fn() fails E | io.Error) -> Int {
   claim before format_line(correction) { correction.compared.service == service }
 
   // If removals exceed the desk's limit, none of them is sent.
@@ -50,6 +52,7 @@ pub fn Batch.send(self, service: Service, job: Job) -> Int {
   @each_approved(service, _ => count += 1)
   if count == 0 { return 0 }
 
+  last_check()
   job.feed(write => {
     // A short write to a pipe is atomic, so writing a line at a time never leaves half of one.
     @each_approved(service, correction => write(format_line(correction)))

@@ -110,3 +110,15 @@ wait
 if grep -q live trial.signed || grep -q trial live.signed; then
   fail "a command was run in the other desk's folder"
 fi
+if ls trial live | grep tmp; then fail "a temporary file was left behind"; fi
+
+# desk.json may be a link to a file within the folder, but not to one outside it.
+real=settings/real.json
+for target in $real "$PWD/desk/$real" ../desk/$real ../outside.json; do
+  new_desk
+  mkdir desk/settings
+  cp desk/desk.json outside.json
+  mv desk/desk.json desk/$real
+  ln -s "$target" desk/desk.json
+  if [ "$target" = ../outside.json ]; then expect_exit 2; else expect_exit 1; fi
+done
