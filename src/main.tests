@@ -793,6 +793,119 @@ test "a paying reader's pass is listed only if they're locked out, or are about 
   })
 }
 
+const staff_case = "the desk has no plan called staff"
+
+test "a pass to come doesn't hide a wrong plan, or a hold that delivery lacks" {
+  at_the_desk(() => {
+    set_passes(renewals: true)
+    set_rows("billing", [
+      "1,daily,2027-01-01,2027-01-31,,,active",
+      "1,staff,2027-02-01,2027-12-31,,,active",
+      "2,daily,2027-01-01,2027-01-31,2027-01-05,2027-01-20,active",
+      "2,staff,2027-02-01,2027-12-31,,,active",
+      "3,daily,2027-01-01,2027-01-31,,,active",
+      "3,staff,2027-02-01,2027-12-31,,,active",
+    ])
+    set_rows("access", [1, 2, 3].map(number => "{number},daily,2027-01-01,2027-01-31"))
+    set_rows("delivery", [
+      "1,sunday,2027-01-01,2027-01-31,,",
+      "2,daily,2027-01-01,2027-01-31,,",
+      "3,daily,2027-01-01,2027-01-31,,",
+    ])
+    daily = "daily 2027-01-01 to 2027-01-31"
+    staff = "staff 2027-02-01 to 2027-12-31"
+    result = run_command(arguments)
+    expect result.exit_code == 1 and Exec.calls.size == 3
+    expect result.stdout.lines() == [
+      "For a person:",
+      "  1 delivery: {staff_case} (billing has {daily}, then {staff}; "
+        + "delivery has sunday 2027-01-01 to 2027-01-31)",
+      "  2 delivery: {staff_case} (billing has {daily}, on hold 2027-01-05 to 2027-01-20, "
+        + "then {staff}; delivery has {daily})",
+    ]
+  })
+}
+
+test "a pass to come doesn't hide a service that's running and isn't owed" {
+  at_the_desk(() => {
+    set_passes(renewals: true)
+    set_rows("billing", [
+      "1,daily,2025-01-01,2025-06-30,,,canceled",
+      "1,staff,2028-01-01,2028-12-31,,,active",
+      "2,digital,2027-01-01,2027-01-31,,,active",
+      "2,staff,2027-02-01,2027-12-31,,,active",
+    ])
+    set_rows("access", ["1,daily,2025-01-01,9999-12-31", "2,digital,2027-01-01,2027-01-31"])
+    set_rows("delivery", ["1,daily,2025-01-01,9999-12-31,,", "2,daily,2027-01-01,2027-01-31,,"])
+    staff = "staff 2028-01-01 to 2028-12-31"
+    endless = "daily 2025-01-01 to 9999-12-31"
+    result = run_command(arguments)
+    expect result.exit_code == 1 and Exec.calls.size == 3
+    expect result.stdout.lines() == [
+      "For a person:",
+      "  1 access: {staff_case} (billing has {staff}; access has {endless})",
+      "  1 delivery: {staff_case} (billing has {staff}; delivery has {endless})",
+      "  2 delivery: {staff_case} (billing has {january}, then staff 2027-02-01 to 2027-12-31; "
+        + "delivery has daily 2027-01-01 to 2027-01-31)",
+    ]
+  })
+}
+
+test "delivery on a pass is listed if it lacks a day of billing's hold, today or later" {
+  at_the_desk(() => {
+    set_passes()
+    set_rows("billing", [
+      "1,staff,{year},2027-01-05,2027-01-07,active",
+      "2,staff,{year},2027-02-01,2027-02-10,active",
+      "3,staff,{year},2027-01-02,2027-01-06,active",
+      "4,staff,{year},2027-01-05,2027-01-20,active",
+    ])
+    set_rows("access", [])
+    set_rows("delivery", [
+      "1,staff,{year},,",
+      "2,staff,{year},2027-02-01,2027-02-09",
+      "3,staff,{year},,",
+    ])
+    staff = "staff 2027-01-01 to 2027-12-31"
+    result = run_command(arguments)
+    expect result.exit_code == 1 and Exec.calls.size == 3
+    expect result.stdout.lines() == [
+      "For a person:",
+      "  1 delivery: {staff_case} (billing has {staff}, on hold 2027-01-05 to 2027-01-07; "
+        + "delivery has {staff})",
+      "  2 delivery: {staff_case} (billing has {staff}, on hold 2027-02-01 to 2027-02-10; "
+        + "delivery has {staff}, on hold 2027-02-01 to 2027-02-09)",
+    ]
+  })
+}
+
+test "a pass is left out if the service is right, isn't running, or is on a pass today" {
+  at_the_desk(() => {
+    set_passes(renewals: true)
+    set_rows("billing", [
+      "1,daily,2027-01-01,2027-01-31,2027-01-05,2027-01-20,active",
+      "1,staff,2027-02-01,2027-12-31,,,active",
+      "2,staff,{year},,,active",
+      "3,staff,2026-01-01,2026-12-31,,,active",
+      "4,daily,2027-01-01,2027-01-31,,,active",
+      "5,staff,2027-02-01,2027-12-31,,,active",
+    ])
+    set_rows("access", [
+      "1,daily,2027-01-01,2027-01-31",
+      "2,daily,{year}",
+      "3,digital,{year}",
+      "4,staff,{year}",
+      "5,daily,2027-02-01,2027-12-31",
+    ])
+    set_rows("delivery", [
+      "1,daily,2027-01-01,2027-01-31,2027-01-07,2027-01-20",
+      "2,sunday,{year},,",
+      "4,staff,{year},,",
+    ])
+    expect run_command(arguments) == CommandResult {} and Exec.calls.size == 3
+  })
+}
+
 test "while one run is sending, another is refused unless it's a dry run" {
   at_the_desk(() => {
     set_command("update-delivery", Script { steps: [:read_to_end, :sleep(10m)] })
