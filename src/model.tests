@@ -210,6 +210,21 @@ fn goes_without(service: Book, account: Account, current: Line?) -> Bool {
   (running == [0] and paid.has(1)) or (running == [0, 1] and paid.has(2))
 }
 
+// Whether a running service is wrong in a way that's listed, if staff is a pass.
+fn runs_wrongly(service: Book, account: Account, current: Line?) -> Bool {
+  line = current else return false
+  if not line.term.has(0) { return false }
+
+  todays_plan = account.term_on(0)?.plan
+  is_on_desks_plans = not line.plan.is_unlisted() and todays_plan != Plan.staff
+  if is_on_desks_plans and (not account.owes(service, 0) or todays_plan != line.plan) {
+    return true
+  }
+
+  away = account.terms.flat_map(term => held_days(term))
+  service == :delivery and away.any(day => not held_days(line).has(day))
+}
+
 fn first_conflict(lines: [Line], may_renew: Bool) -> (Line, Line)? {
   for at, line in lines {
     for earlier in lines[..at] {
@@ -241,9 +256,8 @@ fn Reader.items(self, number: Int, grace: Grace, renewals: Bool, has_pass: Bool)
     current: Line? = @lines(service).first()
     evidence = "(billing has {account.in_words()}; {service} has {in_words(current)})"
     ruling = judge(service, account, current)
-    if has_pass and ruling == unlisted(:staff) and not goes_without(service, account, current) {
-      continue
-    }
+    is_harmful = goes_without(service, account, current) or runs_wrongly(service, account, current)
+    if has_pass and ruling == unlisted(:staff) and not is_harmful { continue }
 
     match ruling {
       :fine => {}

@@ -581,6 +581,55 @@ pub proof fn no_lockout_goes_unseen(
   }
 }
 
+// If delivery is running and lacks a day of billing's hold, it's stopped, or given that day, or is
+// in the report, whatever passes the desk names.
+pub proof fn no_missing_hold_goes_unseen(
+  policy: Policy,
+  billed: [Row],
+  current: Row,
+  day: Day,
+  passes: [Text],
+) {
+  require is_in_date_order(billed) and runs_on(policy.today, current)
+  require day >= policy.today and policy.is_away_on(day, billed) and not is_held_on(day, current)
+
+  claim if policy.decide(:delivery, billed, current) returns verdict {
+    match verdict {
+      :leave => false
+      :correct(action, row) => action == :stop or is_held_on(day, row)
+      :refer(doubt) => policy.is_reported(doubt, :delivery, billed, current, passes)
+    }
+  }
+}
+
+// Unless a pass applies today, a running service that's neither corrected nor in the report is
+// owed, and is on the plan that was paid for.
+pub proof fn no_wrong_service_goes_unseen(
+  policy: Policy,
+  service: Service,
+  billed: [Row],
+  current: Row,
+  passes: [Text],
+) {
+  require is_in_date_order(billed) and runs_on(policy.today, current)
+  require not passes.has(current.plan)
+  require every paid in billed {
+    if policy.covers(policy.today, paid, billed) { not passes.has(paid.plan) }
+  }
+
+  spec is_right = policy.owes(service, billed) and every paid in billed {
+    if policy.covers(policy.today, paid, billed) { current.plan == paid.plan }
+  }
+
+  claim if policy.decide(service, billed, current) returns verdict {
+    match verdict {
+      :leave => is_right
+      :correct(_, _) => true
+      :refer(doubt) => is_right or policy.is_reported(doubt, service, billed, current, passes)
+    }
+  }
+}
+
 // A service that's stopped once a term to come is added would have been stopped without it.
 pub proof fn paying_ahead_causes_no_stop(
   policy: Policy,
