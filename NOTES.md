@@ -1,12 +1,5 @@
 # Notes
 
-## Open question
-Should a pass be left out of the report even when it keeps a paying reader from their paper? Say a
-reader has paid for January, and their only access row is a staff pass that begins in February. Nothing
-may be sent for them, so if the case were left out they'd be locked out and nobody would know. That
-would break rule 3, and a service that's about to lapse would break rule 2. So those two kinds of case
-are still listed, as "Passes" below says. To leave them out too, those rules would have to change.
-
 ## Rules that must always hold
 1. If an export fails, lacks its closing count or goes out of order, nothing is sent to any system.
    That includes a failure in any stage of its pipeline, unless the command handles it.
@@ -32,6 +25,7 @@ are still listed, as "Passes" below says. To leave them out too, those rules wou
 15. A reader who has no row on a pass is reported the same way with or without `passes`.
 16. Corrections go only to the desk whose exports called for them. A command runs in the folder whose
     settings were read, or not at all.
+17. A pass never hides that papers are going to a reader whom billing has on hold.
 
 ## Other rules
 What's owed:
@@ -93,6 +87,10 @@ Passes:
   and they've paid for the day after that. Tomorrow counts so that one failed run does no harm.
 - There, days of grace count as paid for. A term on a pass doesn't. A term on any other unlisted plan
   counts for both services, since it may include either.
+- It's also listed if the service is running today on one of the desk's plans, and isn't owed today or
+  has a different plan from today's term. That doesn't apply if today's term, grace included, is a pass.
+- It's also listed if delivery is running today, on any plan, and lacks a day that billing has on hold,
+  today or later. A row counts as running even while it's on hold.
 - Names match exactly, and one that's given twice counts once. If `passes` isn't a list of names, as
   with `null` or `[""]`, or names one of the desk's plans, no command is run, no report is printed, and
   it exits with 2 and a message that names `passes`.

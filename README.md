@@ -56,8 +56,12 @@ hand, name it in desk.json, exactly as the exports spell it:
     "passes": ["staff", "library"]
 
 Its cases are then left out of the report, and don't make the exit code 1. What's sent doesn't change.
-A case is still listed if a reader who has paid is locked out of that service, or it's about to lapse,
-since only a person can put that right. The run doesn't start if a pass is also one of the desk's plans.
+The run doesn't start if a pass is also one of the desk's plans. Since only a person can put it right, a
+case is still listed if:
+- a reader who has paid is locked out of that service, or it's about to lapse
+- it's running on one of the desk's plans, and isn't owed or has the wrong plan, unless today's billing
+  term is a pass
+- delivery is running, and lacks a day that billing has on hold, today or later
 
 **An export** prints CSV rows with no header, in numeric order of subscriber. It then prints `END,`
 and the number of rows, and exits with 0. Days are YYYY-MM-DD, and a range includes both ends.
@@ -107,8 +111,11 @@ For each reader, on any day and with any settings:
 - A start or a change of delivery keeps every remaining day of a vacation hold, and adds no hold but
   billing's.
 - A case goes to a person exactly if NOTES.md gives a reason, and the reason that's named is true.
-- If that reason is one of the desk's passes, the case is left out unless a paying reader is locked
-  out, or their service is about to run out. So a pass can hide a wrong plan or a missing hold.
+- If that reason is one of the desk's passes, the case is listed exactly as "Setting it up" says.
+- If delivery is running and lacks a day of billing's hold, today or later, it's stopped, given that
+  day or listed for a person, whatever passes the desk names.
+- A running service that's neither corrected nor listed is owed, and has the plan of today's term,
+  unless that term or its own row is a pass.
 - Naming passes changes no correction, and nothing at all for a reader who has no row on one.
 - Apart from passes and cases for a person, these corrections are always found, and no others:
   - a start, if the service is owed and isn't running, unless it's delivery during a hold

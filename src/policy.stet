@@ -457,8 +457,25 @@ spec fn Policy.is_shut_out(self, service: Service, billed: [Row], current: Row?)
     and not (service == :delivery and @is_away_on(@today, billed))
 }
 
+// Whether this row is on one of the desk's plans, and neither today's term nor a pass explains it.
+spec fn Policy.is_unaccounted_for(
+  self,
+  row: Row,
+  service: Service,
+  billed: [Row],
+  passes: [Text],
+) -> Bool {
+  @plans.has(row.plan)
+    and (every paid in billed {
+      not (@covers(@today, paid, billed) and passes.has(paid.plan))
+    })
+    and (not @owes(service, billed)
+      or any paid in billed { @covers(@today, paid, billed) and paid.plan != row.plan })
+}
+
 // Whether the report lists a case that `decide` has referred. One that's about a pass is left out,
-// unless a reader who has paid would then go without the service, and nobody would know.
+// unless a reader would then go without what they paid for, or get what they shouldn't, and nobody
+// would know.
 pub fn Policy.is_reported(
   self,
   doubt: Doubt,
@@ -477,6 +494,12 @@ pub fn Policy.is_reported(
           and row.term.last - @today is 0 | 1
           and row.term.last != last_day
           and @may_owe_on(row.term.last + 1, service, billed, passes))
+        or (current is some(row)
+          and runs_on(@today, row)
+          and @is_unaccounted_for(row, service, billed, passes))
+        or (service == :delivery and runs_on(@today, current) and any day: Day {
+          day >= @today and @is_away_on(day, billed) and not is_held_on(day, current)
+        })
     } else {
       true
     }
@@ -492,7 +515,35 @@ pub fn Policy.is_reported(
     and row.term.last <= @today + 1
     and @is_paid_for(row.term.last + 1, service, billed, passes)
 
-  is_locked_out or is_about_to_lapse
+  is_wrong = current is some(row)
+    and row.term.has(@today)
+    and (@has_wrong_plan(row, service, billed, passes)
+      or (service == :delivery and billed.any(paid => @lacks_hold(row, paid))))
+
+  is_locked_out or is_about_to_lapse or is_wrong
+}
+
+// A pass may give any plan, and a row on an unlisted plan may have rules of its own.
+fn Policy.has_wrong_plan(self, row: Row, service: Service, billed: [Row], passes: [Text]) -> Bool {
+  proved require is_in_date_order(billed)
+
+  claim result == @is_unaccounted_for(row, service, billed, passes)
+
+  if not @plans.has(row.plan) { return false }
+  account = @term_on(@today, billed) else return true
+  not passes.has(account.plan) and (row.plan != account.plan or not @includes(service, account))
+}
+
+// Whether this term has a day on hold, today or later, that the row doesn't.
+fn Policy.lacks_hold(self, row: Row, paid: Row) -> Bool {
+  away = @remaining_hold(paid.hold) else return false
+  not (row.hold is some(held) and held.has(away.first) and held.has(away.last))
+}
+
+// Returns the term that pays for this day, or gives it grace.
+fn Policy.term_on(self, day: Int, billed: [Row]) -> read Row? {
+  at = try billed.find_last_where(paid => paid.term.first <= day)
+  if day > @last_owed_day(billed, at) { none } else { billed[at] }
 }
 
 fn Policy.is_on_hold(self, row: Row) -> Bool { row.hold is some(hold) and hold.has(@today) }
@@ -503,9 +554,7 @@ fn Policy.is_paid_for(self, day: Int, service: Service, billed: [Row], passes: [
 
   claim result == (day <= last_day and @may_owe_on(day, service, billed, passes))
 
-  at = billed.find_last_where(paid => paid.term.first <= day) else return false
-  account = billed[at]
-  if day > @last_owed_day(billed, at) { return false }
+  account = @term_on(day, billed) else return false
   if @plans.has(account.plan) { @includes(service, account) } else { not passes.has(account.plan) }
 }
 

@@ -346,3 +346,27 @@ test "a pass is listed on a service's last two days, if the reader has paid for 
   expect is_listed(:access, [running, row("staff", last + 2, 300)], running) == is_close
   expect not is_listed(:access, [running, row("staff", last + 1, 300)], running)
 }
+
+test "a wrong plan is listed through today's term's grace, and then because nothing is owed" {
+  pass = row("staff", 200, 300)
+  last_paid = each(150, 86, 85)
+  billed = [row("daily", 0, last_paid), pass]
+  expect is_listed(:access, billed, row("sunday", 0, 150))
+  expect is_listed(:access, billed, row("daily", 0, 150)) == (last_paid == 85)
+  expect not is_listed(:access, billed, row("library", 0, 150))
+}
+
+test "a pass explains any plan through its own grace, and no longer" {
+  last = each(100, 86, 85)
+  billed = [row("staff", 0, last), row("staff", 200, 300)]
+  expect is_listed(each(Service.all), billed, row("daily", 0, 150)) == (last == 85)
+}
+
+test "delivery has to have every remaining day of every term's hold, but access doesn't" {
+  billed = [row("staff", 0, 49).held(90, 105), row("staff", 50, 200).held(120, 130)]
+  running = row(each("staff", "daily"), 0, 200)
+  expect not is_listed(:delivery, billed, running.held(100, each(130, 140)))
+  expect is_listed(:delivery, billed, each(running, running.held(101, 130), running.held(90, 129)))
+  expect not is_listed(:delivery, billed, row("staff", 101, 200))
+  expect not is_listed(:access, billed, running)
+}
