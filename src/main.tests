@@ -630,6 +630,16 @@ test "an export that outlasts the timeout prevents all corrections" {
   })
 }
 
+test "with no --timeout, an export that hangs is stopped after two hours, and the next run goes ahead" {
+  at_the_desk(() => {
+    Exec.register_once("/bin/bash", Script { steps: [:sleep(1000h)] }, ["access"])
+    stuck = start_command(arguments)
+    expect stuck.wait_for_exit(2h - 1s) is none and stuck.wait_for_exit(5s) == 3
+    expect stuck.stderr().contains("the access export failed: it timed out")
+    expect run_command(arguments).exit_code == 0
+  })
+}
+
 // Each export is far longer than a pipe holds, so the others can't finish while one hangs.
 test "wherever an export hangs, the timeout names that export, and comes on time" {
   hung = each(Book.all)
