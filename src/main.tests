@@ -640,6 +640,19 @@ test "with no --timeout, an export that hangs is stopped after two hours, and th
   })
 }
 
+test "whichever command hangs, the folder is free again once the timeout has passed" {
+  hung = each("billing", "access", "delivery", "update-access", "update-delivery")
+  (option, timeout) = each(("", 2h), (" --timeout 1m", 1m), (" --timeout 5h", 5h))
+  at_the_desk(() => {
+    script = Script { steps: [:sleep(1000h)], ignores_signals: each(false, true) }
+    Exec.register_once("/bin/bash", script, [hung])
+    stuck = start_command(arguments + option)
+    expect stuck.wait_for_exit(timeout - 1s) is none and run_command(arguments).exit_code == 2
+    expect stuck.wait_for_exit(5s) == if hung.starts_with("update") { 4 } else { 3 }
+    expect run_command(arguments).exit_code == 0
+  })
+}
+
 // Each export is far longer than a pipe holds, so the others can't finish while one hangs.
 test "wherever an export hangs, the timeout names that export, and comes on time" {
   hung = each(Book.all)

@@ -17,3 +17,68 @@ set_command 'cat access.csv' access \
 expect_nothing_sent
 expect_text err 'printing the report took longer than the timeout; no corrections were sent'
 [ "$(grep -c 'access: stop' out)" = 2000 ] || fail "the report was cut short"
+
+# Starts a run whose output, errors or both aren't being read, and returns once it has been stuck
+# for about three seconds: start_unread STREAM OPTIONS
+start_unread() {
+  stream=$1
+  shift
+  set_command 'cat access.csv' access 'cat access.csv; touch exported'
+  stall
+  case $stream in
+    output) "$PROGRAM" desk --date 2027-01-07 "$@" > stalled 2> err 8>&- & ;;
+    errors) "$PROGRAM" desk --date 2027-01-07 "$@" > out 2> stalled 8>&- & ;;
+    both) "$PROGRAM" desk --date 2027-01-07 "$@" > stalled 2>&1 8>&- & ;;
+  esac
+  program=$!
+  eventually test -e desk/exported
+  sleep 3
+}
+
+# Whichever print waits for longer than the timeout, however short it is, no update starts after it.
+for stream in output errors both; do
+  new_desk
+  start_unread $stream --send --timeout 2s
+  drain_to printed
+  if [ $stream = errors ]; then
+    expect_program_to_exit 4
+    expect_text desk/access.sent END,2
+    expect_text printed 'took longer than the timeout; no corrections were sent to delivery'
+    [ ! -e desk/delivery.sent ] || fail "delivery was updated from old exports"
+  else
+    expect_program_to_exit 3
+    expect_nothing_sent
+  fi
+done
+
+# A shorter wait does no harm, though it keeps other runs out.
+for stream in output errors; do
+  new_desk
+  start_unread $stream --send --timeout 60s
+  expect_exit 2
+  drain_to printed
+  expect_program_to_exit 1
+  expect_text desk/delivery.sent END,1
+done
+
+# Nor does a late message, if there's nothing left to send.
+new_desk
+sed -i 's/sunday/daily/' desk/delivery.csv
+start_unread errors --send --timeout 2s
+drain_to printed
+expect_program_to_exit 1
+
+# A dry run waits for as long as it takes.
+new_desk
+start_unread output --dry-run --timeout 2s
+drain_to printed
+expect_program_to_exit 1
+expect_text printed '1002 access: start'
+
+# A signal that came during a late report still ends the program.
+new_desk
+start_unread output --send --timeout 2s
+kill -TERM "$program"
+drain_to printed
+expect_program_to_exit 143
+expect_nothing_sent
