@@ -26,6 +26,7 @@
 16. Corrections go only to the desk whose exports called for them. A command runs in the folder whose
     settings were read, or not at all.
 17. A pass never hides that papers are going to a reader whom billing has on hold.
+18. No update starts after a print that took longer than the timeout.
 
 ## Other rules
 What's owed:
@@ -108,6 +109,10 @@ Commands:
   isn't run. What an update prints goes to standard error.
 - The exports share one clock, since each waits for the others. A timeout names the one that was
   being waited for. An update's time includes any wait for standard error's reader.
+- A late report makes it exit with 3 even if there was nothing to send. The report is still printed whole.
+- If the message about access's update waits for its reader for longer than the timeout, and delivery
+  has corrections, they aren't sent. It says so, and exits with 4.
+- A dry run's exports have the timeout too.
 - A command fails if it asks for the terminal, or leaves a process running for over a second.
 - SIGINT, SIGTERM and SIGHUP stop the commands and all that they started, by SIGTERM and then SIGKILL.
   An update may be killed at once, so that it can't act on part of a batch. The program then ends by

@@ -18,14 +18,19 @@ For a person:
 
 With no options, it goes by today's local date and sends the corrections. Run it that way daily, soon
 after midnight. `--dry-run` only lists them. `--date` needs either `--dry-run` or `--send`, which
-sends them as of that date. Giving both is refused. `--timeout 30m` limits each command's time.
+sends them as of that date. Giving both is refused.
+
+`--timeout 30m` limits each command's time, and the limit is two hours if none is given. If printing the
+report takes longer than that, as it can in a pager, the exports are too old to act on, so nothing is
+sent. **An unread report keeps other runs out until it's read,** so send the daily run's output and
+errors to a file. A dry run keeps nobody out, and waits for its reader as long as it takes.
 
 | Exit code | Meaning |
 |-|-|
 | 0 | Done, and nothing needs a person |
 | 1 | Done, and some cases or held removals need a person |
 | 2 | Not started, because of a bad option or setting, or because another run is using the folder |
-| 3 | Nothing was sent, because an export was bad, the folder was moved or replaced, or the findings or the report couldn't be written |
+| 3 | Nothing was sent, because an export was bad, the folder was moved or replaced, the report took too long, or the findings or the report couldn't be written |
 | 4 | An update failed, or one had started and the other couldn't. The next run finds whatever is still wrong |
 
 ## Setting it up
@@ -144,6 +149,8 @@ For a run:
   limit holds back nothing else.
 - A print that nobody is reading can't block the program while a command is running. After a print, it
   checks for a signal before it starts an update.
+- Every print that comes before an update is timed, and no update starts after one that was found to
+  outlast the timeout. The timing itself is only tested.
 - A run that ends as "not started" or "nothing was sent" has started no update. One that ends as "done"
   has gone through both systems, unless it's a dry run, and each update that it started exited with 0.
 
@@ -159,7 +166,7 @@ For a run:
   billing's rows doesn't change who has a conflict, and that the setting changes nothing for a reader
   with one term.
 - **The options and desk.json:** reading them, and the message and exit code when they're refused.
-- **Processes:** pipes, a failed stage of a pipeline, timeouts, signals, a folder that's swapped, and that the lock is on the desk's folder and is held until
+- **Processes:** pipes, a failed stage of a pipeline, timeouts, unread output, signals, a folder that's swapped, and that the lock is on the desk's folder and is held until
   the run ends. These run against simulated faults and overlapping runs in src/main.tests, and against
   real processes in test/.
 - **That the exports aren't loaded whole.** test/large.sh, test/memory.sh and test/renewals.sh pipe

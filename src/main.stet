@@ -1,5 +1,6 @@
 // who-gets-the-paper FOLDER [OPTIONS]
 import cli
+import error
 import exec
 import io
 import sockets
@@ -24,6 +25,12 @@ claim before Job.feed(_, _) {
     and after io.print_error returned _ { last Timer.sleep returned :woke }
 }
 
+// The exports grow old while a print waits. So each one is timed, and no update follows a late one.
+claim before Job.feed(job, _) {
+  outlasts.calls.size == reconcile.print_report.calls.size + io.print_error.calls.size
+    and every outlasts(limit, _) returned is_late { limit == job.timeout and not is_late }
+}
+
 // There's no other way to run a command, and only the comparison runs an export.
 claim never uses programs except [Run.compare, Job.feed]
 
@@ -44,11 +51,11 @@ const program = "who-gets-the-paper"
 
 // Compares the billing, access and delivery exports, and corrects access and delivery.
 data Options {
-  folder: cli.File,   // the folder that has desk.json
-  dry_run: Bool,      // list the corrections, but send none
-  send: Bool,         // send the corrections, which is the default without --date
-  date: time.Date?,   // judge as of this day, instead of today; needs --dry-run or --send
-  timeout: Timeout?,  // stop any command that takes longer than this, such as 30m
+  folder: cli.File,       // the folder that has desk.json
+  dry_run: Bool,          // list the corrections, but send none
+  send: Bool,             // send the corrections, which is the default without --date
+  date: time.Date?,       // judge as of this day, instead of today; needs --dry-run or --send
+  timeout: Timeout = 2h,  // give up on a command or a report that takes longer, such as 30m
 }
 
 Options is cli.Cli {
@@ -83,7 +90,7 @@ fn prepare(options: Options) -> Run {
     desk: desk.load(path),
     folder: Folder.open(path),
     today: today.day_number(),
-    timeout: options.timeout else forever,
+    timeout: options.timeout,
   }
 }
 
@@ -92,37 +99,51 @@ fn give_up(reason: Str) -> Outcome {
   :nothing_sent
 }
 
+// Returns whether the print took longer than the timeout. It isn't cut short.
+fn outlasts<E>(timeout: Duration, print: fn() fails E) -> Bool {
+  started = Clock.monotonic()
+  print()
+  Clock.monotonic() - started > timeout
+}
+
+// An update that's withheld was never started.
+type Attempt = sent(Int) | withheld(Text) | failed(Text)
+
+fn try_to_update(run: Run, service: Service, batch: Batch, is_stale: Bool) -> Attempt {
+  // This wait lets in a signal that came during a print. `is_canceled` wouldn't know of it yet.
+  if Timer.sleep(1ms) is not :woke { return :withheld("interrupted") }
+
+  var has_started = false
+  count = run.update(service, batch, () => {
+    if is_stale {
+      fail error.other("printing a message took longer than the timeout")
+    }
+
+    run.folder.check_in_place()
+    has_started = true
+  }) catch e {
+    return if has_started { :failed("{e}") } else { :withheld("{e}") }
+  }
+
+  :sent(count)
+}
+
 // Returns how the run ends, unless every update succeeded. One system's trouble doesn't hold up the
 // other's readers.
 fn send_all(run: Run, batch: Batch) -> Outcome? {
-  var all_sent = true, has_started = false
+  var all_sent = true, has_started = false, is_stale = false
   for service in Service.all {
-    // This wait lets in a signal that came during a print. `is_canceled` wouldn't know of it yet.
-    if Timer.sleep(1ms) is not :woke {
-      say("interrupted; no corrections were sent to {service}")
-      all_sent = false
-      continue
+    attempt = try_to_update(run, service, batch, is_stale)
+    message = match attempt {
+      :sent(0) => continue
+      :sent(count) => "sent {count.with_noun("correction", "corrections")} to {service}"
+      :withheld(reason) => "{reason}; no corrections were sent to {service}"
+      :failed(reason) => "{reason}; {service} may have applied some, all or none of its corrections"
     }
 
-    var is_started = false
-    count = run.update(service, batch, () => {
-      run.folder.check_in_place()
-      is_started = true
-      has_started = true
-    }) catch e {
-      if is_started {
-        say("{e}; {service} may have applied some, all or none of its corrections")
-      } else {
-        say("{e}; no corrections were sent to {service}")
-      }
-
-      all_sent = false
-      continue
-    }
-
-    if count > 0 {
-      say("sent {count.with_noun("correction", "corrections")} to {service}")
-    }
+    if attempt is not :sent(_) { all_sent = false }
+    if attempt is not :withheld(_) { has_started = true }
+    if outlasts(run.timeout, () => say(message)) { is_stale = true }
   }
 
   if all_sent { none } else if has_started { :update_failed } else { :nothing_sent }
@@ -162,8 +183,19 @@ fn reconcile_folder(options: Options) -> Outcome {
   batch = run.compare() catch e { return give_up("{e}") }
 
   // The report comes first, so that no correction is made without a record of it.
-  cases = reconcile.print_report(batch) catch e { return give_up("{e}") }
-  if not options.dry_run and send_all(run, batch) is some(failure) { return failure }
+  var cases = 0
+  is_late = outlasts(run.timeout, () => cases = reconcile.print_report(batch)) catch e {
+    return give_up("{e}")
+  }
+
+  if not options.dry_run {
+    if is_late {
+      return give_up("printing the report took longer than the timeout")
+    }
+
+    if send_all(run, batch) is some(failure) { return failure }
+  }
+
   if cases > 0 { :needs_person } else { :settled }
 }
 

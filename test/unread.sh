@@ -12,14 +12,14 @@ set_command 'cat access.csv' access \
   code=0
   "$PROGRAM" desk --date 2027-01-07 --send --timeout 2s 2> err || code=$?
   echo $code > code
-} | { head -c 1; sleep 3; cat; } > out
+} | { head -c 1; sleep 4; cat; } > out
 [ "$(cat code)" = 3 ] || fail "expected exit code 3, got $(cat code): $(cat err)"
 expect_nothing_sent
 expect_text err 'printing the report took longer than the timeout; no corrections were sent'
 [ "$(grep -c 'access: stop' out)" = 2000 ] || fail "the report was cut short"
 
 # Starts a run whose output, errors or both aren't being read, and returns once it has been stuck
-# for about three seconds: start_unread STREAM OPTIONS
+# for about four seconds: start_unread STREAM OPTIONS
 start_unread() {
   stream=$1
   shift
@@ -32,7 +32,7 @@ start_unread() {
   esac
   program=$!
   eventually test -e desk/exported
-  sleep 3
+  sleep 4
 }
 
 # Whichever print waits for longer than the timeout, however short it is, no update starts after it.
