@@ -121,8 +121,9 @@ Commands:
 - Once the folder's name no longer leads to it, no further update starts, since an update may reach the
   desk by that name. It says so, and exits with 3, or 4 if an update had started. That's only checked
   for a system that has corrections, so a dry run ends as usual.
-- If desk.json or the folder is replaced in the instant that the settings are read, no command is run.
-- desk.json can't be a link to a file outside the folder.
+- The desk is the folder that the name leads to as the run begins. If other settings take the place of
+  its own in the instant that they're read, no command is run.
+- desk.json can't be a named pipe, or a link to a file outside the folder.
 - `--date`, even with today's date, needs `--dry-run` or `--send`, and no run may have both. Otherwise
   no command is run, no report is printed, and it exits with 2 and a message that names both.
 - A dry run takes no lock, so it can run beside a real one.

@@ -86,12 +86,8 @@ fn Options.refusal(self) -> Text? {
 fn prepare(options: Options) -> Run {
   path = options.folder.path()
   today = options.date else zone.local(system.time_zone()).to_local(Clock.now()).date
-  Run {
-    desk: desk.load(path),
-    folder: Folder.open(path),
-    today: today.day_number(),
-    timeout: options.timeout,
-  }
+  folder = Folder.open(path)
+  Run { desk: desk.load(path), folder, today: today.day_number(), timeout: options.timeout }
 }
 
 fn give_up(reason: Str) -> Outcome {
