@@ -116,7 +116,8 @@ For each reader, on any day and with any settings:
 - A start or a change of delivery keeps every remaining day of a vacation hold, and adds no hold but
   billing's.
 - A case goes to a person exactly if NOTES.md gives a reason, and the reason that's named is true.
-- If that reason is one of the desk's passes, the case is listed exactly as "Setting it up" says.
+- If that reason is one of the desk's passes, the case is listed in just the three situations under
+  "Setting it up", which NOTES.md spells out.
 - If delivery is running and lacks a day of billing's hold, today or later, it's stopped, given that
   day or listed for a person, whatever passes the desk names.
 - A running service that's neither corrected nor listed is owed, and has the plan of today's term,
@@ -149,8 +150,8 @@ For a run:
   limit holds back nothing else.
 - A print that nobody is reading can't block the program while a command is running. After a print, it
   checks for a signal before it starts an update.
-- Every print that comes before an update is timed, and no update starts after one that was found to
-  outlast the timeout. The timing itself is only tested.
+- No update starts after a print that was found to outlast the timeout. Timing the prints, and the
+  default of two hours, are only tested.
 - A run that ends as "not started" or "nothing was sent" has started no update. One that ends as "done"
   has gone through both systems, unless it's a dry run, and each update that it started exited with 0.
 
@@ -166,9 +167,9 @@ For a run:
   billing's rows doesn't change who has a conflict, and that the setting changes nothing for a reader
   with one term.
 - **The options and desk.json:** reading them, and the message and exit code when they're refused.
-- **Processes:** pipes, a failed stage of a pipeline, timeouts, unread output, signals, a folder that's swapped, and that the lock is on the desk's folder and is held until
-  the run ends. These run against simulated faults and overlapping runs in src/main.tests, and against
-  real processes in test/.
+- **Processes:** pipes, a failed stage of a pipeline, timeouts, unread output, signals, a folder that's
+  swapped, and that the lock is on the desk's folder and is held until the run ends. These run against
+  simulated faults and overlapping runs in src/main.tests, and against real processes in test/.
 - **That the exports aren't loaded whole.** test/large.sh, test/memory.sh and test/renewals.sh pipe
   millions of rows through the built program, and fail if it takes over 16 MB of memory.
 
