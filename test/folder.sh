@@ -122,3 +122,16 @@ for target in $real "$PWD/desk/$real" ../desk/$real ../outside.json; do
   ln -s "$target" desk/desk.json
   if [ "$target" = ../outside.json ]; then expect_exit 2; else expect_exit 1; fi
 done
+
+# A byte-order mark at the start of the settings changes nothing, whether or not they're a link.
+new_desk
+expect_exit 1
+cat out err desk/access.sent desk/delivery.sent > unmarked
+for file in desk.json real.json; do
+  new_desk
+  rm desk/desk.json
+  printf '\357\273\277' | cat - "$example/desk.json" > desk/$file
+  [ $file = desk.json ] || ln -s $file desk/desk.json
+  expect_exit 1
+  cat out err desk/access.sent desk/delivery.sent | diff unmarked -
+done
