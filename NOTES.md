@@ -27,6 +27,8 @@
     settings were read, or not at all.
 17. A pass never hides that papers are going to a reader whom billing has on hold.
 18. No update starts after a print that took longer than the timeout.
+19. A byte-order mark at the start of the settings changes nothing that a run does.
+20. A run says that the settings or the folder were replaced only if they were.
 
 ## Other rules
 What's owed:
@@ -124,6 +126,7 @@ Commands:
 - The desk is the folder that the name leads to as the run begins. If other settings take the place of
   its own in the instant that they're read, no command is run.
 - desk.json can't be a named pipe, or a link to a file outside the folder.
+- A desk.json that begins with two byte-order marks is a bad setting, and exits with 2.
 - `--date`, even with today's date, needs `--dry-run` or `--send`, and no run may have both. Otherwise
   no command is run, no report is printed, and it exits with 2 and a message that names both.
 - A dry run takes no lock, so it can run beside a real one.

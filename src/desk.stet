@@ -41,7 +41,9 @@ pub fn Desk.check_is_in(self, folder: Folder) {
     folder.opened.read_text(folder.path.relative_path_of(target) catch _ { fail Replaced {} })
   }
 
-  if json.try_decode<Desk>(text) != self { fail Replaced {} }
+  // This has to accept all that `load` does, such as a byte-order mark.
+  found = json.decode<Desk>(text) catch _ { fail Replaced {} }
+  if found != self { fail Replaced {} }
 }
 
 pub fn Exports.command(self, system: System) -> Str {
