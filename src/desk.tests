@@ -77,3 +77,21 @@ test "a small change fails the check, and so does a second mark or an emptied fi
   place.save(plain.replace(from, to))
   expect desk.check_is_in(folder) fails Replaced {}
 }
+
+// Checks linked settings. The link's target is found, and then the folder's path can't be.
+fn check_with_failed_lookup(reason: system.FsError) {
+  Place.relative_link.save(plain)
+  folder = Folder.open("desk")
+  desk = load("desk")
+  Disk.real_path.answer_next(:ok("/here/desk/settings/real.json"))
+  Disk.real_path.answer_next(:failed(reason))
+  desk.check_is_in(folder)
+}
+
+test "a disk error while a link is followed is reported as a disk error" {
+  expect check_with_failed_lookup(:other) fails io.Error { path: "desk", reason: :other, .. }
+}
+
+test "a folder that goes away while a link is followed was replaced" {
+  expect check_with_failed_lookup(each(:missing, :not_folder)) fails Replaced {}
+}
