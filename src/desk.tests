@@ -95,3 +95,24 @@ test "a disk error while a link is followed is reported as a disk error" {
 test "a folder that goes away while a link is followed was replaced" {
   expect check_with_failed_lookup(each(:missing, :not_folder)) fails Replaced {}
 }
+
+fn load_and_check() {
+  folder = Folder.open("desk")
+  load("desk").check_is_in(folder)
+  folder.check_in_place()
+}
+
+test "whichever disk call fails, the desk is told of that, and not that anything was replaced" {
+  each(Place.all).save(plain)
+  var calls_before = 0
+  loop {
+    Fs.failing_calls = [calls_before]
+    load_and_check() catch e { expect e is io.Error(_) | settings.Invalid(_) }
+
+    // The failure is still to come once every call has had its turn.
+    if not Fs.failing_calls.is_empty() { break }
+    calls_before += 1
+  }
+
+  expect calls_before > 0
+}
