@@ -125,6 +125,8 @@ Commands:
   for a system that has corrections, so a dry run ends as usual.
 - The desk is the folder that the name leads to as the run begins. If other settings take the place of
   its own in the instant that they're read, no command is run.
+- If the disk fails while the settings are checked against the open folder, no command is run, and it
+  gives the disk's error and exits with 3.
 - desk.json can't be a named pipe, or a link to a file outside the folder.
 - A desk.json that begins with two byte-order marks is a bad setting, and exits with 2.
 - `--date`, even with today's date, needs `--dry-run` or `--send`, and no run may have both. Otherwise

@@ -38,7 +38,15 @@ pub fn Desk.check_is_in(self, folder: Folder) {
   text = folder.opened.read_text("desk.json") catch io.Error { reason: :link, .. } {
     // An open folder follows no link by itself.
     target = io.real_path("{folder.path}/desk.json")
-    folder.opened.read_text(folder.path.relative_path_of(target) catch _ { fail Replaced {} })
+    inside = folder.path.relative_path_of(target) catch e {
+      if e is :unknown(reason) and reason is not :missing | :not_folder {
+        fail io.error(folder.path, reason)
+      }
+
+      fail Replaced {}
+    }
+
+    folder.opened.read_text(inside)
   }
 
   // This has to accept all that `load` does, such as a byte-order mark.
