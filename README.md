@@ -37,7 +37,8 @@ errors to a file. A dry run keeps nobody out, and waits for its reader as long a
 The folder has a desk.json like [example/desk.json](example/desk.json), with the days of grace, the
 removal limit, what each plan includes, and five commands, which run in that folder. If it's moved or
 replaced during a run, no further update starts. A command that's already running stays in the old
-folder, so have it name the desk's files by relative paths.
+folder, so have it name the desk's files by relative paths. Save desk.json as UTF-8, with or without a
+byte-order mark.
 
 The commands are run by `/bin/bash`, with `pipefail` set and no startup files. So a command fails if any
 stage of its pipeline does, unless it handles that itself, as in `(grep daily rows.csv || true) | sort`.
@@ -167,6 +168,8 @@ For a run:
   billing's rows doesn't change who has a conflict, and that the setting changes nothing for a reader
   with one term.
 - **The options and desk.json:** reading them, and the message and exit code when they're refused.
+  Generated settings are saved in several layouts, with and without a byte-order mark or a link, and
+  count as replaced only if others took their place. A failed disk call never counts as that.
 - **Processes:** pipes, a failed stage of a pipeline, timeouts, unread output, signals, a folder that's
   swapped, and that the lock is on the desk's folder and is held until the run ends. These run against
   simulated faults and overlapping runs in src/main.tests, and against real processes in test/.
