@@ -2,7 +2,7 @@
 import io
 import json { Json }
 import settings
-import ./folders { Folder }
+import ./desk_folder { DeskFolder }
 import ./policy { Service }
 import ./rows { System }
 
@@ -34,24 +34,32 @@ Replaced is Shown {
 
 // Fails unless these are the open folder's settings. `load` goes by the folder's name, which may
 // have led to another just then.
-pub fn Desk.check_is_in(self, folder: Folder) {
-  text = folder.opened.read_text("desk.json") catch io.Error { reason: :link, .. } {
-    // An open folder follows no link by itself.
-    target = io.real_path("{folder.path}/desk.json")
-    inside = folder.path.relative_path_of(target) catch e {
-      if e is :unknown(reason) and reason is not :missing | :not_folder {
-        fail io.error(folder.path, reason)
-      }
-
-      fail Replaced {}
-    }
-
-    folder.opened.read_text(inside)
-  }
+pub fn Desk.check_is_in(self, folder: DeskFolder) {
+  text = read_settings_in(folder)
 
   // This has to accept all that `load` does, such as a byte-order mark.
   found = json.decode<Desk>(text) catch _ { fail Replaced {} }
   if found != self { fail Replaced {} }
+}
+
+fn read_settings_in(folder: DeskFolder) -> Text {
+  folder.opened.read_text("desk.json") catch io.Error { reason: :link, .. } {
+    // An open folder follows no link by itself.
+    folder.opened.read_text(linked_settings_path(folder))
+  }
+}
+
+// Returns where the link desk.json leads, relative to the folder. `load` only follows a link that
+// stays inside, so if it now leads out, or the folder is gone, something was replaced.
+fn linked_settings_path(folder: DeskFolder) -> Text {
+  target = io.real_path("{folder.path}/desk.json")
+  folder.path.relative_path_of(target) catch e {
+    if e is :unknown(reason) and reason is not :missing | :not_folder {
+      fail io.error(folder.path, reason)
+    }
+
+    fail Replaced {}
+  }
 }
 
 pub fn Exports.command(self, system: System) -> Str {

@@ -41,7 +41,7 @@ test "any settings that are left alone load and pass the check, however they wer
 ) {
   saving.save(desk)
   expect load("desk") == desk
-  desk.check_is_in(Folder.open("desk"))
+  desk.check_is_in(DeskFolder.open("desk"))
 }
 
 test "other settings in their place fail the check, however they were saved" (
@@ -51,7 +51,7 @@ test "other settings in their place fail the check, however they were saved" (
 ) {
   if other == desk { return }
   saving.save(other)
-  expect desk.check_is_in(Folder.open("desk")) fails Replaced {}
+  expect desk.check_is_in(DeskFolder.open("desk")) fails Replaced {}
 }
 
 const plain = `
@@ -72,7 +72,7 @@ test "a small change fails the check, and so does a second mark or an emptied fi
   )
   place = each(Place.all)
   place.save(plain)
-  folder = Folder.open("desk")
+  folder = DeskFolder.open("desk")
   desk = load("desk")
   place.save(plain.replace(from, to))
   expect desk.check_is_in(folder) fails Replaced {}
@@ -81,7 +81,7 @@ test "a small change fails the check, and so does a second mark or an emptied fi
 // Checks linked settings. The link's target is found, and then the folder's path can't be.
 fn check_with_failed_lookup(reason: system.FsError) {
   Place.relative_link.save(plain)
-  folder = Folder.open("desk")
+  folder = DeskFolder.open("desk")
   desk = load("desk")
   Disk.real_path.answer_next(:ok("/here/desk/settings/real.json"))
   Disk.real_path.answer_next(:failed(reason))
@@ -97,7 +97,7 @@ test "a folder that goes away while a link is followed was replaced" {
 }
 
 fn load_and_check() {
-  folder = Folder.open("desk")
+  folder = DeskFolder.open("desk")
   load("desk").check_is_in(folder)
   folder.check_in_place()
 }

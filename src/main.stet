@@ -10,7 +10,7 @@ import time
 import zone
 import ./commands { Job }
 import ./desk
-import ./folders { Folder }
+import ./desk_folder { DeskFolder }
 import ./policy { Service }
 import ./reconcile { Run }
 import ./updates { Batch }
@@ -41,7 +41,8 @@ claim before exec.run_streaming(_, start, _, _, _, _) {
 
 // An update's own commands may reach the desk by name, so that's checked anew before each one.
 claim before Job.feed(_, _) {
-  last Folder.check_in_place returned _ and Folder.check_in_place.calls.size > Job.feed.calls.size
+  last DeskFolder.check_in_place returned _
+    and DeskFolder.check_in_place.calls.size > Job.feed.calls.size
 }
 
 // The exports are only run for settings that were found in the open folder.
@@ -86,7 +87,7 @@ fn Options.refusal(self) -> Text? {
 fn prepare(options: Options) -> Run {
   path = options.folder.path()
   today = options.date else zone.local(system.time_zone()).to_local(Clock.now()).date
-  folder = Folder.open(path)
+  folder = DeskFolder.open(path)
   Run { desk: desk.load(path), folder, today: today.day_number(), timeout: options.timeout }
 }
 
@@ -176,6 +177,7 @@ fn reconcile_folder(options: Options) -> Outcome {
     return :not_started
   }
 
+  run.desk.check_is_in(run.folder) catch e { return give_up("{e}") }
   batch = run.compare() catch e { return give_up("{e}") }
 
   // The report comes first, so that no correction is made without a record of it.

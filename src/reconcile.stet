@@ -4,7 +4,7 @@ import tasks
 import ./commands { Job, Producer }
 import ./desk { Desk }
 import ./findings { Finding }
-import ./folders { Folder }
+import ./desk_folder { DeskFolder }
 import ./policy { Policy, Service }
 import ./report
 import ./rows { Day, System }
@@ -12,7 +12,7 @@ import ./spool { Spool }
 import ./updates { Batch }
 import ./walk
 
-pub data Run { desk: Desk, folder: Folder, today: Day, timeout: Duration }
+pub data Run { desk: Desk, folder: DeskFolder, today: Day, timeout: Duration }
 
 fn Run.job(self, name: Str, shell_line: Str) -> Job {
   Job { name, shell_line, folder: @folder.opened, timeout: @timeout }
@@ -38,7 +38,6 @@ pub fn Run.compare(self) -> Batch {
       and passes == @desk.passes
   }
 
-  @desk.check_is_in(@folder)
   rules = Policy { today: @today, grace_days: @desk.grace_days, plans: @desk.plans }
   var found = Spool.create(@folder.opened)
   producers = System.all.map(system => {

@@ -1,7 +1,7 @@
 // The desk's folder, held open for the whole run, since its name can come to mean another desk's.
 import io
 
-pub type Folder { pub readonly path: Path, pub readonly opened: io.Folder }
+pub type DeskFolder { pub readonly path: Path, pub readonly opened: io.Folder }
 
 pub data Moved { name: Text }
 
@@ -9,12 +9,12 @@ Moved is Shown {
   fn text(self) -> Text { "{@name} was moved or replaced" }
 }
 
-pub fn Folder.open(take path: Path) -> Folder {
-  Folder { opened: io.Folder.open_to_edit(path), path }
+pub fn DeskFolder.open(take path: Path) -> DeskFolder {
+  DeskFolder { opened: io.Folder.open_to_edit(path), path }
 }
 
 // Fails unless the name still leads to this folder, and it can be entered.
-pub fn Folder.check_in_place(self) {
+pub fn DeskFolder.check_in_place(self) {
   is_same = io.stat("{@path}/.") is some(named)
     and @opened.stat() is some(held)
     and named.is_same_file(held)
