@@ -1,17 +1,17 @@
-// who-gets-the-paper FOLDER [OPTIONS]
+// Takes a run through its steps, and claims the order that they come in.
 import cli
-import error
 import exec
 import io
 import sockets
 import system
 import tasks
-import time
 import zone
+import ./command_line { Options, program }
 import ./commands { Job }
 import ./desk
 import ./desk_folder { DeskFolder }
 import ./policy { Service }
+import ./printing { PrintTimer, say }
 import ./reconcile { Run }
 import ./updates { Batch }
 
@@ -27,8 +27,8 @@ claim before Job.feed(_, _) {
 
 // The exports grow old while a print waits. So each one is timed, and no update follows a late one.
 claim before Job.feed(job, _) {
-  outlasts.calls.size == reconcile.print_report.calls.size + io.print_error.calls.size
-    and every outlasts(limit, _) returned is_late { limit == job.timeout and not is_late }
+  printing.outlasts.calls.size == reconcile.print_report.calls.size + io.print_error.calls.size
+    and every printing.outlasts(limit, _) returned is_late { limit == job.timeout and not is_late }
 }
 
 // There's no other way to run a command, and only the comparison runs an export.
@@ -48,40 +48,12 @@ claim before Job.feed(_, _) {
 // The exports are only run for settings that were found in the open folder.
 claim before commands.Producer.run(_) { desk.Desk.check_is_in returned _ }
 
-const program = "who-gets-the-paper"
-
-// Compares the billing, access and delivery exports, and corrects access and delivery.
-data Options {
-  folder: cli.File,       // the folder that has desk.json
-  dry_run: Bool,          // list the corrections, but send none
-  send: Bool,             // send the corrections, which is the default without --date
-  date: time.Date?,       // judge as of this day, instead of today; needs --dry-run or --send
-  timeout: Timeout = 2h,  // give up on a command or a report that takes longer, such as 30m
-}
-
-Options is cli.Cli {
-  folder as "FOLDER"
-  date as "--date DATE"
-  timeout as "--timeout DURATION"
-}
-
-type Timeout = Duration where it > 0s, "must be more than 0s"
-
 table Outcome   | exit_code: u8 {
   settled       | 0
   needs_person  | 1
   not_started   | 2
   nothing_sent  | 3
   update_failed | 4
-}
-
-fn say(message: Str) { io.print_error("{program}: {message}") }
-
-// Returns what's wrong, if the options don't make it clear whether to send.
-fn Options.refusal(self) -> Text? {
-  if @dry_run and @send { return "give either --dry-run or --send, but not both" }
-  if @date is none or @dry_run or @send { return none }
-  "--date needs either --dry-run or --send"
 }
 
 fn prepare(options: Options) -> Run {
@@ -96,26 +68,16 @@ fn give_up(reason: Str) -> Outcome {
   :nothing_sent
 }
 
-// Returns whether the print took longer than the timeout. It isn't cut short.
-fn outlasts<E>(timeout: Duration, print: fn() fails E) -> Bool {
-  started = Clock.monotonic()
-  print()
-  Clock.monotonic() - started > timeout
-}
-
 // An update that's withheld was never started.
 type Attempt = sent(Int) | withheld(Text) | failed(Text)
 
-fn try_to_update(run: Run, service: Service, batch: Batch, is_stale: Bool) -> Attempt {
+fn try_to_update(run: Run, service: Service, batch: Batch, timer: PrintTimer) -> Attempt {
   // This wait lets in a signal that came during a print. `is_canceled` wouldn't know of it yet.
   if Timer.sleep(1ms) is not :woke { return :withheld("interrupted") }
 
   var has_started = false
   count = run.update(service, batch, () => {
-    if is_stale {
-      fail error.other("printing a message took longer than the timeout")
-    }
-
+    timer.check_none_late()
     run.folder.check_in_place()
     has_started = true
   }) catch e {
@@ -127,10 +89,10 @@ fn try_to_update(run: Run, service: Service, batch: Batch, is_stale: Bool) -> At
 
 // Returns how the run ends, unless every update succeeded. One system's trouble doesn't hold up the
 // other's readers.
-fn send_all(run: Run, batch: Batch) -> Outcome? {
-  var all_sent = true, has_started = false, is_stale = false
+fn send_all(run: Run, batch: Batch, edit timer: PrintTimer) -> Outcome? {
+  var all_sent = true, has_started = false
   for service in Service.all {
-    attempt = try_to_update(run, service, batch, is_stale)
+    attempt = try_to_update(run, service, batch, timer)
     message = match attempt {
       :sent(0) => continue
       :sent(count) => "sent {count.with_noun("correction", "corrections")} to {service}"
@@ -140,7 +102,7 @@ fn send_all(run: Run, batch: Batch) -> Outcome? {
 
     if attempt is not :sent(_) { all_sent = false }
     if attempt is not :withheld(_) { has_started = true }
-    if outlasts(run.timeout, () => say(message)) { is_stale = true }
+    timer.time(:message, () => say(message))
   }
 
   if all_sent { none } else if has_started { :update_failed } else { :nothing_sent }
@@ -181,17 +143,12 @@ fn reconcile_folder(options: Options) -> Outcome {
   batch = run.compare() catch e { return give_up("{e}") }
 
   // The report comes first, so that no correction is made without a record of it.
-  var cases = 0
-  is_late = outlasts(run.timeout, () => cases = reconcile.print_report(batch)) catch e {
-    return give_up("{e}")
-  }
+  var timer = PrintTimer.new(run.timeout), cases = 0
+  timer.time(:report, () => cases = reconcile.print_report(batch)) catch e { return give_up("{e}") }
 
   if not options.dry_run {
-    if is_late {
-      return give_up("printing the report took longer than the timeout")
-    }
-
-    if send_all(run, batch) is some(failure) { return failure }
+    timer.check_none_late() catch e { return give_up("{e}") }
+    if send_all(run, batch, edit timer) is some(failure) { return failure }
   }
 
   if cases > 0 { :needs_person } else { :settled }

@@ -1,6 +1,7 @@
 // These tests run the real main on a simulated machine. The scripts in test/ use real processes.
 import exec { Script }
 import random
+import time
 import server/scenarios { CommandResult, run_command, start_command, wait, write_file }
 import ./model { Book, DrawnRow, Effects, Newspaper, Offset, Plan, Reader }
 
