@@ -10,9 +10,11 @@ import ./command_line { Options, program }
 import ./commands { Job }
 import ./desk
 import ./desk_folder { DeskFolder }
+import ./outcomes { Outcome }
 import ./policy { Service }
 import ./printing { PrintTimer, say }
 import ./reconcile { Run }
+import ./sending
 import ./updates { Batch }
 
 // No update is run until the exports have been compared to their ends, and the report is written.
@@ -48,14 +50,6 @@ claim before Job.feed(_, _) {
 // The exports are only run for settings that were found in the open folder.
 claim before commands.Producer.run(_) { desk.Desk.check_is_in returned _ }
 
-table Outcome   | exit_code: u8 {
-  settled       | 0
-  needs_person  | 1
-  not_started   | 2
-  nothing_sent  | 3
-  update_failed | 4
-}
-
 fn prepare(options: Options) -> Run {
   path = options.folder.path()
   today = options.date else zone.local(system.time_zone()).to_local(Clock.now()).date
@@ -68,44 +62,9 @@ fn give_up(reason: Str) -> Outcome {
   :nothing_sent
 }
 
-// An update that's withheld was never started.
-type Attempt = sent(Int) | withheld(Text) | failed(Text)
-
-fn try_to_update(run: Run, service: Service, batch: Batch, timer: PrintTimer) -> Attempt {
-  // This wait lets in a signal that came during a print. `is_canceled` wouldn't know of it yet.
-  if Timer.sleep(1ms) is not :woke { return :withheld("interrupted") }
-
-  var has_started = false
-  count = run.update(service, batch, () => {
-    timer.check_none_late()
-    run.folder.check_in_place()
-    has_started = true
-  }) catch e {
-    return if has_started { :failed("{e}") } else { :withheld("{e}") }
-  }
-
-  :sent(count)
-}
-
-// Returns how the run ends, unless every update succeeded. One system's trouble doesn't hold up the
-// other's readers.
-fn send_all(run: Run, batch: Batch, edit timer: PrintTimer) -> Outcome? {
-  var all_sent = true, has_started = false
-  for service in Service.all {
-    attempt = try_to_update(run, service, batch, timer)
-    message = match attempt {
-      :sent(0) => continue
-      :sent(count) => "sent {count.with_noun("correction", "corrections")} to {service}"
-      :withheld(reason) => "{reason}; no corrections were sent to {service}"
-      :failed(reason) => "{reason}; {service} may have applied some, all or none of its corrections"
-    }
-
-    if attempt is not :sent(_) { all_sent = false }
-    if attempt is not :withheld(_) { has_started = true }
-    timer.time(:message, () => say(message))
-  }
-
-  if all_sent { none } else if has_started { :update_failed } else { :nothing_sent }
+// Whether the service was sent its corrections, or was found to have none.
+spec fn got_its_corrections(service: Service) -> Bool {
+  Batch.send(service: service) returned _ or Batch.count_approved(service: service) returned 0
 }
 
 fn reconcile_folder(options: Options) -> Outcome {
@@ -118,9 +77,7 @@ fn reconcile_folder(options: Options) -> Outcome {
   // The exit code tells the truth about what was sent.
   claim if result is :not_started | :nothing_sent { Job.feed never called }
   claim if result is :settled | :needs_person and not options.dry_run {
-    Job.feed never failed
-      and Batch.send(service: Service.access) returned _
-      and Batch.send(service: Service.delivery) returned _
+    Job.feed never failed and got_its_corrections(:access) and got_its_corrections(:delivery)
   }
 
   if options.refusal() is some(reason) {
@@ -148,7 +105,7 @@ fn reconcile_folder(options: Options) -> Outcome {
 
   if not options.dry_run {
     timer.check_none_late() catch e { return give_up("{e}") }
-    if send_all(run, batch, edit timer) is some(failure) { return failure }
+    if sending.send_all(run, batch, edit timer) is some(failure) { return failure }
   }
 
   if cases > 0 { :needs_person } else { :settled }

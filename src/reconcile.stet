@@ -1,4 +1,4 @@
-// One run: compare the exports, report what was found, and send the corrections.
+// One run: its commands, the comparison of its exports, and the report of what was found.
 import io
 import tasks
 import ./commands { Job, Producer }
@@ -16,6 +16,10 @@ pub data Run { desk: Desk, folder: DeskFolder, today: Day, timeout: Duration }
 
 fn Run.job(self, name: Str, shell_line: Str) -> Job {
   Job { name, shell_line, folder: @folder.opened, timeout: @timeout }
+}
+
+pub fn Run.update_job(self, service: Service) -> Job {
+  @job("{service} update", @desk.updates.command(service))
 }
 
 // Runs the three exports together. The first thing to go wrong stops them all, and the findings
@@ -83,14 +87,4 @@ pub fn print_report(batch: Batch) -> Int {
   })
 
   cases + held
-}
-
-// Returns how many corrections were sent.
-pub fn Run.update<E>(
-  self,
-  service: Service,
-  batch: Batch,
-  last_check: fn() fails E | io.Error,
-) -> Int {
-  batch.send(service, @job("{service} update", @desk.updates.command(service)), last_check)
 }

@@ -1,6 +1,5 @@
 // Sends a system its corrections, apart from removals when those exceed the desk's limit.
 import csv
-import io
 import ./commands { Job }
 import ./findings { Correction, Finding }
 import ./policy { Service }
@@ -32,15 +31,20 @@ fn Batch.each_approved<E>(self, service: Service, visit: fn(Correction) fails E)
   })
 }
 
+pub fn Batch.count_approved(self, service: Service) -> Int {
+  var count = 0
+  @each_approved(service, _ => count += 1)
+  count
+}
+
 fn format_line(correction: Correction) -> Text {
   var line = "{correction.action},"
   csv.add_exact_row(edit line, correction.row.cells(correction.compared.service.system), ',', :lf)
   line
 }
 
-// Returns how many corrections were sent. The command isn't run if there are none, or if
-// `last_check` fails.
-pub fn Batch.send<E>(self, service: Service, job: Job, last_check: fn() fails E | io.Error) -> Int {
+// Runs the service's update, and pipes it the approved corrections.
+pub fn Batch.send(self, service: Service, job: Job) {
   claim before format_line(correction) { correction.compared.service == service }
 
   // If removals exceed the desk's limit, none of them is sent.
@@ -48,18 +52,15 @@ pub fn Batch.send<E>(self, service: Service, job: Job, last_check: fn() fails E 
     correction.action != :stop or @found.removals <= @removal_limit
   }
 
-  var count = 0
-  @each_approved(service, _ => count += 1)
-  if count == 0 { return 0 }
-
-  last_check()
   job.feed(write => {
-    // A short write to a pipe is atomic, so writing a line at a time never leaves half of one.
-    @each_approved(service, correction => write(format_line(correction)))
+    var count = 0
+    @each_approved(service, correction => {
+      // A short write to a pipe is atomic, so writing a line at a time never leaves half of one.
+      write(format_line(correction))
+      count += 1
+    })
 
     // This lets the command tell a whole batch from one that was cut short.
     write("END,{count}\n")
   })
-
-  count
 }
