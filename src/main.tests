@@ -1227,7 +1227,7 @@ fn without_conflicting_rows(effects: Effects) -> Effects {
   Effects { ..effects, report: lines.join("\n") }
 }
 
-test "the setting makes no difference to readers with only one term" {
+test "allowing renewals makes no difference to readers with only one term" {
   var paper = Newspaper { ..large_newspaper(), has_pass: each(false, true) }
   paper.readers.retain(reader => reader.extra is not some((:billing, _)))
   limit = paper.removals()

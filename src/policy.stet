@@ -19,19 +19,22 @@ pub data Policy {
 pub type Action = start | change | stop
 
 // Why the exports don't settle what should be done.
-pub type Doubt = unknown_plan(Text) | runs_before_term | holds_differ
+pub type Doubt =
+  | unknown_plan(Text)
+  | runs_before_term
+  | unclear_holds  // Delivery has a hold that isn't billing's, or billing has several.
 
 // A start or a change has the row as it should be, and a stop has the row to remove.
 pub type Verdict = leave | correct(Action, Row) | refer(Doubt)
 
 // This is 9999-12-31, which billing systems use for a term with no end.
-const last_day = 2_932_896
+const end_of_calendar = 2_932_896
 
 // Returns the last day that the term at this position pays for or gives grace for.
 fn Policy.last_owed_day(self, billed: [Row], at: Size) -> Day {
   paid = billed[at]
   if paid.is_canceled { return paid.term.last }
-  grace_limit = if billed.get(at + 1) is some(next) { next.term.first - 1 } else { last_day }
+  grace_limit = if billed.get(at + 1) is some(next) { next.term.first - 1 } else { end_of_calendar }
   min(paid.term.last + @grace_days, grace_limit)
 }
 

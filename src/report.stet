@@ -24,7 +24,7 @@ fn describe_doubt(doubt: Doubt) -> Text {
   match doubt {
     :unknown_plan(plan) => "the desk has no plan called {plan}"
     :runs_before_term => "it's running before the paid term begins"
-    :holds_differ => "the vacation holds differ"
+    :unclear_holds => "the vacation holds differ"
   }
 }
 

@@ -38,7 +38,7 @@ pub spec fn Entry.has(self, row: Row) -> Bool {
 }
 
 // With renewals, rows only conflict if they share a day. Without, there are never several terms.
-spec fn Entry.follows_setting(self, renewals: Bool) -> Bool {
+spec fn Entry.follows_renewals_setting(self, renewals: Bool) -> Bool {
   match self {
     :several(_) => renewals
     :conflicting(first, second) => not renewals or first.term.overlaps(second.term)
@@ -55,7 +55,9 @@ fn Entry.plus(take self, take row: Row, renewals: Bool) -> Entry {
   }
 
   claim if (old self) is :conflicting(_, _) { result == old self }
-  claim if (old self).follows_setting(renewals) { result.follows_setting(renewals) }
+  claim if (old self).follows_renewals_setting(renewals) {
+    result.follows_renewals_setting(renewals)
+  }
 
   // Short of a conflict, no row is lost or made up.
   claim if result is not :conflicting(_, _) {
@@ -108,7 +110,9 @@ fn Cursor.take_entry<E>(
   claim if succeeds { @is_past(number) }
   claim if succeeds { (result is :absent) == (old self).is_past(number) }
 
-  claim if succeeds { result.is_for(number) and result.follows_setting(renewals) }
+  claim if succeeds {
+    result.is_for(number) and result.follows_renewals_setting(renewals)
+  }
 
   // However many rows a subscriber has, one only stands alone if all of them are the same.
   claim if succeeds and result is :one(only) {
@@ -175,11 +179,11 @@ fn Walk.next<E>(edit self, source: fn(System) -> List<u8>? fails E) -> Subscribe
       and (delivery is :absent) == (old @delivery).is_past(number)
   }
 
-  // The setting applies to billing alone.
+  // Renewals apply to billing alone.
   claim if succeeds and result is some(Subscriber { billing, access, delivery, .. }) {
-    billing.follows_setting(old @renewals)
-      and access.follows_setting(false)
-      and delivery.follows_setting(false)
+    billing.follows_renewals_setting(old @renewals)
+      and access.follows_renewals_setting(false)
+      and delivery.follows_renewals_setting(false)
   }
 
   // The walk only ends once every export has given the right closing count.

@@ -185,7 +185,7 @@ fn Policy.stretch(self, service: Service, billed: [Row], start: Size) -> Stretch
   }
 
   last_owed = @last_owed_day(billed, at)
-  prove last_owed == last_day or not @owes_on(last_owed + 1, service, billed)
+  prove last_owed == end_of_calendar or not @owes_on(last_owed + 1, service, billed)
   Stretch { last_paid: billed[at].term.last, last_owed }
 }
 
@@ -204,12 +204,12 @@ fn Policy.provide(self, service: Service, billed: [Row], at: Size, current: Row?
   holds = if service == :delivery { @join_holds(billed) } else { :at_most_one(none) }
 
   // Delivery can keep only one hold.
-  :at_most_one(billed_hold) = holds else return :refer(:holds_differ)
+  :at_most_one(billed_hold) = holds else return :refer(:unclear_holds)
   hold = @remaining_hold(billed_hold)
   current_hold = @remaining_hold(current?.hold)
 
   // The reader may have told only the carrier, so delivery's own hold is never overwritten.
-  if current_hold is not none and current_hold != hold { return :refer(:holds_differ) }
+  if current_hold is not none and current_hold != hold { return :refer(:unclear_holds) }
 
   // An earlier last day would be a removal that the desk's limit never counted.
   stretch = @stretch(service, billed, at)

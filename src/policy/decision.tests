@@ -1,5 +1,5 @@
 test "a service that covers the paid term is left alone" {
-  current = row("daily", each(10, 50, 100), each(200, 214, last_day))
+  current = row("daily", each(10, 50, 100), each(200, 214, end_of_calendar))
   expect desk.decide(each(Service.all), [row("daily", 50, 200)], current) == :leave
 }
 
@@ -10,7 +10,7 @@ test "a paying reader who is locked out is started, through the grace period" {
 }
 
 test "a start keeps a later row's last day, whatever its plan, and even across a gap" {
-  last = each(215, 300, last_day)
+  last = each(215, 300, end_of_calendar)
   later = row(each("daily", "sunday", "digital"), each(101, last), last)
   expect desk.decide(each(Service.all), [row("daily", 50, 200)], later)
     == :correct(:start, row("daily", 50, last))
@@ -26,7 +26,7 @@ test "the days that a start kept are ended by a stop, once they come and aren't 
 }
 
 test "a term with no end stays that way" {
-  lifetime = row("daily", 0, last_day)
+  lifetime = row("daily", 0, end_of_calendar)
   expect desk.decide(:access, [lifetime], none) == :correct(:start, lifetime)
 }
 
@@ -68,11 +68,11 @@ test "a service that's about to end is left alone if no later day is owed" {
 }
 
 test "grace stops at the end of the calendar" {
-  eve = Policy { ..desk, today: last_day - 1 }
-  almost = row("daily", 0, last_day - 1)
-  lifetime = row("daily", 0, last_day)
+  eve = Policy { ..desk, today: end_of_calendar - 1 }
+  almost = row("daily", 0, end_of_calendar - 1)
+  lifetime = row("daily", 0, end_of_calendar)
   expect eve.decide(:access, [almost], almost) == :correct(:change, lifetime)
-  expect each(eve, Policy { ..desk, today: last_day }).decide(:access, [lifetime], lifetime)
+  expect each(eve, Policy { ..desk, today: end_of_calendar }).decide(:access, [lifetime], lifetime)
     == :leave
 }
 
@@ -117,7 +117,7 @@ test "a hold that's to come is passed on, and one that's over is ignored" {
 test "a hold that only delivery knows of goes to a person, even if delivery has run out" {
   paid = row("daily", 0, 200)
   current = row("daily", 0, each(99, 200)).held(95, 105)
-  expect desk.decide(:delivery, [each(paid, paid.held(95, 104))], current) == :refer(:holds_differ)
+  expect desk.decide(:delivery, [each(paid, paid.held(95, 104))], current) == :refer(:unclear_holds)
 }
 
 test "an unknown plan, or a service ahead of its term, goes to a person" {
@@ -244,5 +244,5 @@ test "holds with a day between them send delivery to a person, but only if it's 
   running = row(plan, 50, 200)
   expect desk.decide(:access, billed, running) == :leave
   expect desk.decide(:delivery, billed, running)
-    == if plan == "daily" { :refer(:holds_differ) } else { :correct(:stop, running) }
+    == if plan == "daily" { :refer(:unclear_holds) } else { :correct(:stop, running) }
 }

@@ -20,7 +20,7 @@ pub fn Policy.is_reported(
         or (current is some(row)
           and runs_on(@today, row)
           and row.term.last - @today is 0 | 1
-          and row.term.last != last_day
+          and row.term.last != end_of_calendar
           and @may_owe_on(row.term.last + 1, service, billed, passes))
         or (current is some(row)
           and runs_on(@today, row)
@@ -45,14 +45,20 @@ pub fn Policy.is_reported(
 
   is_wrong = current is some(row)
     and row.term.has(@today)
-    and (@has_wrong_plan(row, service, billed, passes)
+    and (@is_unowed_or_on_wrong_plan(row, service, billed, passes)
       or (service == :delivery and billed.any(paid => @lacks_hold(row, paid))))
 
   is_locked_out or is_about_to_lapse or is_wrong
 }
 
 // A pass may give any plan, and a row on an unlisted plan may have rules of its own.
-fn Policy.has_wrong_plan(self, row: Row, service: Service, billed: [Row], passes: [Text]) -> Bool {
+fn Policy.is_unowed_or_on_wrong_plan(
+  self,
+  row: Row,
+  service: Service,
+  billed: [Row],
+  passes: [Text],
+) -> Bool {
   proved require is_in_date_order(billed)
 
   claim result == @is_unaccounted_for(row, service, billed, passes)
@@ -74,7 +80,7 @@ fn Policy.is_on_hold(self, row: Row) -> Bool { row.hold is some(hold) and hold.h
 fn Policy.is_paid_for(self, day: Int, service: Service, billed: [Row], passes: [Text]) -> Bool {
   proved require is_in_date_order(billed)
 
-  claim result == (day <= last_day and @may_owe_on(day, service, billed, passes))
+  claim result == (day <= end_of_calendar and @may_owe_on(day, service, billed, passes))
 
   account = @term_on(day, billed) else return false
   if @plans.has(account.plan) { @includes(service, account) } else { not passes.has(account.plan) }

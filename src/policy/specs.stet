@@ -88,7 +88,7 @@ pub spec fn Policy.has_doubt(
           and (@entitles(later, service)
             or every paid in billed { not @covers(@today, paid, billed) })
       }
-    :holds_differ => @owes(service, billed)
+    :unclear_holds => @owes(service, billed)
       and ((service == :delivery and @is_away_twice(billed))
         or ((any day: Day { day >= @today and is_held_on(day, current) })
           and (any day: Day {
@@ -108,7 +108,7 @@ spec fn Policy.is_up_to_date(self, service: Service, billed: [Row], current: Row
       if @owes_through(paid.term.last, service, billed) { row.term.last >= paid.term.last }
     })
     and (row.term.last > @today + 1
-      or row.term.last == last_day
+      or row.term.last == end_of_calendar
       or not @owes_through(row.term.last + 1, service, billed))
     and every day: Day {
       day < @today or @hold_agrees_on(day, service, billed, current)
