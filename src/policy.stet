@@ -38,17 +38,22 @@ fn Policy.last_owed_day(self, billed: [Row], at: Size) -> Day {
   min(paid.term.last + @grace_days, grace_limit)
 }
 
-// Returns how many terms have run out, grace and all. Any that comes next is the current term.
-fn Policy.count_expired(self, billed: [Row]) -> Size {
-  var count = 0
-  while count < billed.size and @last_owed_day(billed, count) < @today { count += 1 }
-  count
+// Returns how many terms have run out by this day, grace and all. Any that comes next either covers
+// the day, or is still to come.
+fn Policy.count_expired(self, day: Int, billed: [Row]) -> Size {
+  latest = billed.find_last_where(paid => paid.term.first <= day) else return 0
+  if day <= @last_owed_day(billed, latest) { latest } else { latest + 1 }
 }
 
 // Returns the term that pays for this day, or gives it grace.
 fn Policy.term_on(self, day: Int, billed: [Row]) -> read Row? {
-  at = try billed.find_last_where(paid => paid.term.first <= day)
-  if day > @last_owed_day(billed, at) { none } else { billed[at] }
+  paid = try billed.get(@count_expired(day, billed))
+  if paid.term.first <= day { paid } else { none }
+}
+
+// Returns the service's row if it's running today, even on hold.
+fn Policy.running_row(self, current: Row?) -> read Row? {
+  if current is some(row) and row.term.has(@today) { row } else { none }
 }
 
 fn Policy.includes(self, service: Service, paid: Row) -> Bool {

@@ -133,7 +133,7 @@ pub fn Policy.decide(self, service: Service, billed: [Row], current: Row?) -> Ve
     return :refer(:unknown_plan(row.plan))
   }
 
-  at = @count_expired(billed)
+  at = @count_expired(@today, billed)
   account = billed.get(at) else return @stop_if_running(current)
   included = @plans.get(account.plan) else return :refer(:unknown_plan(account.plan))
   later_terms = billed[at + 1..]
@@ -147,12 +147,11 @@ pub fn Policy.decide(self, service: Service, billed: [Row], current: Row?) -> Ve
   }
 
   // Billing may show only a renewal, while the term before it is still running.
-  is_running = current is some(row) and row.term.has(@today)
-  if is_running { :refer(:runs_before_term) } else { :leave }
+  if @running_row(current) is not none { :refer(:runs_before_term) } else { :leave }
 }
 
 fn Policy.stop_if_running(self, current: Row?) -> Verdict {
-  if current is some(row) and row.term.has(@today) { :correct(:stop, row) } else { :leave }
+  if @running_row(current) is some(row) { :correct(:stop, row) } else { :leave }
 }
 
 // Where the unbroken run of days on which a service is owed ends, without and with its last grace.
@@ -227,7 +226,7 @@ fn Policy.provide(self, service: Service, billed: [Row], at: Size, current: Row?
     hold: billed_hold,
   }
 
-  if current is some(row) and row.term.has(@today) {
+  if @running_row(current) is some(row) {
     if row.plan == account.plan and not @ends_too_soon(stretch, row) and current_hold == hold {
       return :leave
     }

@@ -5,6 +5,6 @@ part of policy
 // those after it, and any before it whose hold isn't over.
 pub fn Policy.terms_to_show(self, billed: [Row]) -> List<Row> {
   if billed.is_empty() { return [] }
-  at = min(@count_expired(billed), billed.size - 1)
+  at = min(@count_expired(@today, billed), billed.size - 1)
   billed[..at].filter(paid => @remaining_hold(paid.hold) is not none) + billed[at..]
 }

@@ -35,16 +35,14 @@ pub fn Policy.is_reported(
   is_pass = doubt is :unknown_plan(plan) and passes.has(plan)
   if not is_pass { return true }
 
-  is_served = current is some(row) and row.term.has(@today) and not @is_on_hold(row)
+  is_served = @running_row(current) is some(row) and not @is_on_hold(row)
   is_away = service == :delivery and billed.any(paid => @is_on_hold(paid))
   is_locked_out = not is_served and not is_away and @is_paid_for(@today, service, billed, passes)
-  is_about_to_lapse = current is some(row)
-    and row.term.has(@today)
+  is_about_to_lapse = @running_row(current) is some(row)
     and row.term.last <= @today + 1
     and @is_paid_for(row.term.last + 1, service, billed, passes)
 
-  is_wrong = current is some(row)
-    and row.term.has(@today)
+  is_wrong = @running_row(current) is some(row)
     and (@is_unowed_or_on_wrong_plan(row, service, billed, passes)
       or (service == :delivery and billed.any(paid => @lacks_hold(row, paid))))
 
