@@ -43,7 +43,6 @@ spec fn findings_for(
   own: Entry,
   subscriber: Subscriber,
   rules: Policy,
-  passes: [Text],
 ) -> [Finding] {
   billed: List<Row> = match subscriber.billing {
     :one(row) => [row]
@@ -62,12 +61,12 @@ spec fn findings_for(
   match rules.decide(service, billed, current) {
     :leave => []
     :correct(action, row) => [:correction(Correction { compared, action, row })]
-    :refer(doubt) if not rules.is_reported(doubt, service, billed, current, passes) => []
+    :refer(doubt) if not rules.is_reported(doubt, service, billed, current) => []
     :refer(doubt) => [:doubt(compared, doubt)]
   }
 }
 
-pub fn of(subscriber: Subscriber, rules: Policy, passes: [Text]) -> List<Finding> {
+pub fn of(subscriber: Subscriber, rules: Policy) -> List<Finding> {
   // Every conflict goes to a person, and its subscriber gets no correction.
   claim if has_conflict(subscriber) {
     result
@@ -82,8 +81,8 @@ pub fn of(subscriber: Subscriber, rules: Policy, passes: [Text]) -> List<Finding
   // dropped but a pass that the report leaves out.
   claim if not has_conflict(subscriber) {
     result
-      == findings_for(:access, subscriber.access, subscriber, rules, passes)
-        + findings_for(:delivery, subscriber.delivery, subscriber, rules, passes)
+      == findings_for(:access, subscriber.access, subscriber, rules)
+        + findings_for(:delivery, subscriber.delivery, subscriber, rules)
   }
 
   var found = List<Finding>()
@@ -103,7 +102,7 @@ pub fn of(subscriber: Subscriber, rules: Policy, passes: [Text]) -> List<Finding
 
     // Most readers need nothing, so their rows aren't copied as evidence.
     if verdict is :leave { continue }
-    if verdict is :refer(doubt) and not rules.is_reported(doubt, service, billed, current, passes) {
+    if verdict is :refer(doubt) and not rules.is_reported(doubt, service, billed, current) {
       continue
     }
 
@@ -120,30 +119,30 @@ pub fn of(subscriber: Subscriber, rules: Policy, passes: [Text]) -> List<Finding
 }
 
 // The same corrections are found, in the same order, whatever passes the desk names.
-pub proof fn passes_change_no_correction(subscriber: Subscriber, rules: Policy, passes: [Text]) {
-  claim if of(subscriber, rules, passes) returns named and of(subscriber, rules, []) returns plain {
+pub proof fn passes_change_no_correction(subscriber: Subscriber, rules: Policy) {
+  claim if of(subscriber, rules) returns named
+      and of(subscriber, Policy { ..rules, passes: [] }) returns plain {
     named.filter(finding => finding is :correction(_))
       == plain.filter(finding => finding is :correction(_))
   }
 }
 
 // A reader who has no row on a pass gets the same findings as if the desk named none.
-pub proof fn passes_affect_only_their_holders(
-  subscriber: Subscriber,
-  rules: Policy,
-  passes: [Text],
-) {
+pub proof fn passes_affect_only_their_holders(subscriber: Subscriber, rules: Policy) {
   require every row: Row {
     if subscriber.billing.has(row) or subscriber.access.has(row) or subscriber.delivery.has(row) {
-      not passes.has(row.plan)
+      not rules.passes.has(row.plan)
     }
   }
 
-  claim if of(subscriber, rules, passes) returns named and of(subscriber, rules, []) returns plain {
+  claim if of(subscriber, rules) returns named
+      and of(subscriber, Policy { ..rules, passes: [] }) returns plain {
     named == plain
   }
 
   prove if subscriber.billing is :several(terms) {
-    every row in terms.in_date_order() { subscriber.billing.has(row) and not passes.has(row.plan) }
+    every row in terms.in_date_order() {
+      subscriber.billing.has(row) and not rules.passes.has(row.plan)
+    }
   }
 }

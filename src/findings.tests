@@ -18,7 +18,7 @@ test "each service is compared with billing on its own" {
   }
 
   access = Comparison { subscriber: 1, service: :access, billed: [daily], current: none }
-  expect of(subscriber, rules, []) == [
+  expect of(subscriber, rules) == [
     :correction(Correction { compared: access, action: :start, row: daily }),
     :doubt(Comparison { ..access, service: :delivery, current: staff }, :unknown_plan("staff")),
   ]
@@ -35,5 +35,5 @@ test "a conflict in any system is all that's found for its subscriber" {
   }
 
   passes: List<Text> = each([], ["staff"])
-  expect of(subscriber, rules, passes) == [:conflict(system, daily, staff)]
+  expect of(subscriber, Policy { ..rules, passes }) == [:conflict(system, daily, staff)]
 }

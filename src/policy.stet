@@ -14,6 +14,7 @@ pub data Policy {
   today: Day,
   grace_days: u32,
   plans: Map<Text, List<Service>>,  // What each plan includes.
+  passes: List<Text> = [],          // The free plans that the desk sets up by hand.
 }
 
 pub type Action = start | change | stop

@@ -35,14 +35,20 @@ pub fn Run.compare(self) -> Batch {
   // It goes by the desk's own settings.
   claim if succeeds { result.removal_limit == @desk.removal_limit }
   claim before walk.each_subscriber(renewals, _, _) { renewals == @desk.renewals }
-  claim before findings.of(_, used, passes) {
+  claim before findings.of(_, used) {
     used.today == @today
       and used.grace_days == @desk.grace_days
       and identical(used.plans, @desk.plans)
-      and passes == @desk.passes
+      and used.passes == @desk.passes
   }
 
-  rules = Policy { today: @today, grace_days: @desk.grace_days, plans: @desk.plans }
+  rules = Policy {
+    today: @today,
+    grace_days: @desk.grace_days,
+    plans: @desk.plans,
+    passes: @desk.passes,
+  }
+
   var found = Spool.create(@folder.opened)
   producers = System.all.map(system => {
     Producer.new(@job("{system} export", @desk.exports.command(system)))
@@ -52,9 +58,7 @@ pub fn Run.compare(self) -> Batch {
     () => walk.each_subscriber(
       @desk.renewals,
       system => producers[Int(system)].next_chunk(),
-      subscriber => for finding in take findings.of(subscriber, rules, @desk.passes) {
-        found.add(finding)
-      },
+      subscriber => for finding in take findings.of(subscriber, rules) { found.add(finding) },
     ),
     () => tasks.map(producers, producer => producer.run()),
   )

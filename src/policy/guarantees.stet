@@ -25,7 +25,6 @@ pub proof fn no_service_lapses_between_runs(
   billed: [Row],
   current: Row,
   day: Day,
-  passes: [Text],
 ) {
   require is_in_date_order(billed)
   require runs_on(policy.today, current)
@@ -37,7 +36,7 @@ pub proof fn no_service_lapses_between_runs(
     match verdict {
       :leave => runs_on(day, current)
       :correct(action, row) => action != :stop and runs_on(day, row)
-      :refer(doubt) => policy.is_reported(doubt, service, billed, current, passes)
+      :refer(doubt) => policy.is_reported(doubt, service, billed, current)
         or runs_on(day, current)
         or not (policy.owes(service, billed)
           or policy.owes_on(current.term.last + 1, service, billed))
@@ -51,7 +50,6 @@ pub proof fn no_lockout_goes_unseen(
   service: Service,
   billed: [Row],
   current: Row?,
-  passes: [Text],
 ) {
   require is_in_date_order(billed)
   require policy.owes(service, billed) and policy.is_shut_out(service, billed, current)
@@ -60,20 +58,14 @@ pub proof fn no_lockout_goes_unseen(
     match verdict {
       :leave => false
       :correct(action, row) => action != :stop and not policy.is_shut_out(service, billed, row)
-      :refer(doubt) => policy.is_reported(doubt, service, billed, current, passes)
+      :refer(doubt) => policy.is_reported(doubt, service, billed, current)
     }
   }
 }
 
 // If delivery is running and lacks a day of billing's hold, it's stopped, or given that day, or is
 // in the report, whatever passes the desk names.
-pub proof fn no_missing_hold_goes_unseen(
-  policy: Policy,
-  billed: [Row],
-  current: Row,
-  day: Day,
-  passes: [Text],
-) {
+pub proof fn no_missing_hold_goes_unseen(policy: Policy, billed: [Row], current: Row, day: Day) {
   require is_in_date_order(billed) and runs_on(policy.today, current)
   require day >= policy.today and policy.is_away_on(day, billed) and not is_held_on(day, current)
 
@@ -81,7 +73,7 @@ pub proof fn no_missing_hold_goes_unseen(
     match verdict {
       :leave => false
       :correct(action, row) => action == :stop or is_held_on(day, row)
-      :refer(doubt) => policy.is_reported(doubt, :delivery, billed, current, passes)
+      :refer(doubt) => policy.is_reported(doubt, :delivery, billed, current)
     }
   }
 }
@@ -93,12 +85,11 @@ pub proof fn no_wrong_service_goes_unseen(
   service: Service,
   billed: [Row],
   current: Row,
-  passes: [Text],
 ) {
   require is_in_date_order(billed) and runs_on(policy.today, current)
-  require not passes.has(current.plan)
+  require not policy.passes.has(current.plan)
   require every paid in billed {
-    if policy.covers(policy.today, paid, billed) { not passes.has(paid.plan) }
+    if policy.covers(policy.today, paid, billed) { not policy.passes.has(paid.plan) }
   }
 
   spec is_right = policy.owes(service, billed) and every paid in billed {
@@ -109,7 +100,7 @@ pub proof fn no_wrong_service_goes_unseen(
     match verdict {
       :leave => is_right
       :correct(_, _) => true
-      :refer(doubt) => is_right or policy.is_reported(doubt, service, billed, current, passes)
+      :refer(doubt) => is_right or policy.is_reported(doubt, service, billed, current)
     }
   }
 }

@@ -10,21 +10,20 @@ pub fn Policy.is_reported(
   service: Service,
   billed: [Row],
   current: Row?,
-  passes: [Text],
 ) -> Bool {
   proved require is_in_date_order(billed)
 
   claim result
-    == if doubt is :unknown_plan(plan) and passes.has(plan) {
-      (@is_shut_out(service, billed, current) and @may_owe_on(@today, service, billed, passes))
+    == if doubt is :unknown_plan(plan) and @passes.has(plan) {
+      (@is_shut_out(service, billed, current) and @may_owe_on(@today, service, billed))
         or (current is some(row)
           and runs_on(@today, row)
           and row.term.last - @today is 0 | 1
           and row.term.last != end_of_calendar
-          and @may_owe_on(row.term.last + 1, service, billed, passes))
+          and @may_owe_on(row.term.last + 1, service, billed))
         or (current is some(row)
           and runs_on(@today, row)
-          and @is_unaccounted_for(row, service, billed, passes))
+          and @is_unaccounted_for(row, service, billed))
         or (service == :delivery and runs_on(@today, current) and any day: Day {
           day >= @today and @is_away_on(day, billed) and not is_held_on(day, current)
         })
@@ -32,38 +31,32 @@ pub fn Policy.is_reported(
       true
     }
 
-  is_pass = doubt is :unknown_plan(plan) and passes.has(plan)
+  is_pass = doubt is :unknown_plan(plan) and @passes.has(plan)
   if not is_pass { return true }
 
   is_served = @running_row(current) is some(row) and not @is_on_hold(row)
   is_away = service == :delivery and billed.any(paid => @is_on_hold(paid))
-  is_locked_out = not is_served and not is_away and @is_paid_for(@today, service, billed, passes)
+  is_locked_out = not is_served and not is_away and @is_paid_for(@today, service, billed)
   is_about_to_lapse = @running_row(current) is some(row)
     and row.term.last <= @today + 1
-    and @is_paid_for(row.term.last + 1, service, billed, passes)
+    and @is_paid_for(row.term.last + 1, service, billed)
 
   is_wrong = @running_row(current) is some(row)
-    and (@is_unowed_or_on_wrong_plan(row, service, billed, passes)
+    and (@is_unowed_or_on_wrong_plan(row, service, billed)
       or (service == :delivery and billed.any(paid => @lacks_hold(row, paid))))
 
   is_locked_out or is_about_to_lapse or is_wrong
 }
 
 // A pass may give any plan, and a row on an unlisted plan may have rules of its own.
-fn Policy.is_unowed_or_on_wrong_plan(
-  self,
-  row: Row,
-  service: Service,
-  billed: [Row],
-  passes: [Text],
-) -> Bool {
+fn Policy.is_unowed_or_on_wrong_plan(self, row: Row, service: Service, billed: [Row]) -> Bool {
   proved require is_in_date_order(billed)
 
-  claim result == @is_unaccounted_for(row, service, billed, passes)
+  claim result == @is_unaccounted_for(row, service, billed)
 
   if not @plans.has(row.plan) { return false }
   account = @term_on(@today, billed) else return true
-  not passes.has(account.plan) and (row.plan != account.plan or not @includes(service, account))
+  not @passes.has(account.plan) and (row.plan != account.plan or not @includes(service, account))
 }
 
 // Whether this term has a day on hold, today or later, that the row doesn't.
@@ -75,11 +68,11 @@ fn Policy.lacks_hold(self, row: Row, paid: Row) -> Bool {
 fn Policy.is_on_hold(self, row: Row) -> Bool { row.hold is some(hold) and hold.has(@today) }
 
 // Days of grace count. A pass is free, but any other unlisted plan may include the service.
-fn Policy.is_paid_for(self, day: Int, service: Service, billed: [Row], passes: [Text]) -> Bool {
+fn Policy.is_paid_for(self, day: Int, service: Service, billed: [Row]) -> Bool {
   proved require is_in_date_order(billed)
 
-  claim result == (day <= end_of_calendar and @may_owe_on(day, service, billed, passes))
+  claim result == (day <= end_of_calendar and @may_owe_on(day, service, billed))
 
   account = @term_on(day, billed) else return false
-  if @plans.has(account.plan) { @includes(service, account) } else { not passes.has(account.plan) }
+  if @plans.has(account.plan) { @includes(service, account) } else { not @passes.has(account.plan) }
 }

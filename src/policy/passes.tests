@@ -1,6 +1,6 @@
 fn is_listed(service: Service, billed: [Row], current: Row?) -> Bool {
   :refer(doubt) = desk.decide(service, billed, current) else panic("these rows are a case")
-  desk.is_reported(doubt, service, billed, current, ["staff", "library"])
+  Policy { ..desk, passes: ["staff", "library"] }.is_reported(doubt, service, billed, current)
 }
 
 test "a pass is left out if its holder hasn't paid for today, whether or not it's running" {

@@ -117,9 +117,9 @@ spec fn Policy.is_up_to_date(self, service: Service, billed: [Row], current: Row
 
 // Whether this day is paid for or in grace, on a plan that isn't a pass and may include the
 // service.
-spec fn Policy.may_owe_on(self, day: Int, service: Service, billed: [Row], passes: [Text]) -> Bool {
+spec fn Policy.may_owe_on(self, day: Int, service: Service, billed: [Row]) -> Bool {
   @owes_on(day, service, billed) or any paid in billed {
-    @covers(day, paid, billed) and not @plans.has(paid.plan) and not passes.has(paid.plan)
+    @covers(day, paid, billed) and not @plans.has(paid.plan) and not @passes.has(paid.plan)
   }
 }
 
@@ -131,16 +131,10 @@ spec fn Policy.is_shut_out(self, service: Service, billed: [Row], current: Row?)
 }
 
 // Whether this row is on one of the desk's plans, and neither today's term nor a pass explains it.
-spec fn Policy.is_unaccounted_for(
-  self,
-  row: Row,
-  service: Service,
-  billed: [Row],
-  passes: [Text],
-) -> Bool {
+spec fn Policy.is_unaccounted_for(self, row: Row, service: Service, billed: [Row]) -> Bool {
   @plans.has(row.plan)
     and (every paid in billed {
-      not (@covers(@today, paid, billed) and passes.has(paid.plan))
+      not (@covers(@today, paid, billed) and @passes.has(paid.plan))
     })
     and (not @owes(service, billed)
       or any paid in billed { @covers(@today, paid, billed) and paid.plan != row.plan })
