@@ -1,6 +1,7 @@
 // Proves what the rules guarantee together, beyond what any one call claims.
 part of policy
 
+// Once a correction is applied, another run that day finds nothing more for that service.
 pub proof fn one_correction_is_enough(
   policy: Policy,
   service: Service,
@@ -52,12 +53,12 @@ pub proof fn no_lockout_goes_unseen(
   current: Row?,
 ) {
   require is_in_date_order(billed)
-  require policy.owes(service, billed) and policy.is_shut_out(service, billed, current)
+  require policy.owes(service, billed) and policy.is_unserved(service, billed, current)
 
   claim if policy.decide(service, billed, current) returns verdict {
     match verdict {
       :leave => false
-      :correct(action, row) => action != :stop and not policy.is_shut_out(service, billed, row)
+      :correct(action, row) => action != :stop and not policy.is_unserved(service, billed, row)
       :refer(doubt) => policy.is_reported(doubt, service, billed, current)
     }
   }

@@ -15,18 +15,10 @@ pub fn Policy.is_reported(
 
   claim result
     == if doubt is :unknown_plan(plan) and @passes.has(plan) {
-      (@is_shut_out(service, billed, current) and @may_owe_on(@today, service, billed))
-        or (current is some(row)
-          and runs_on(@today, row)
-          and row.term.last - @today is 0 | 1
-          and row.term.last != end_of_calendar
-          and @may_owe_on(row.term.last + 1, service, billed))
-        or (current is some(row)
-          and runs_on(@today, row)
-          and @is_unaccounted_for(row, service, billed))
-        or (service == :delivery and runs_on(@today, current) and any day: Day {
-          day >= @today and @is_away_on(day, billed) and not is_held_on(day, current)
-        })
+      @is_locked_out(service, billed, current)
+        or @is_about_to_lapse(service, billed, current)
+        or @runs_unaccounted_for(service, billed, current)
+        or @runs_without_hold(service, billed, current)
     } else {
       true
     }
@@ -34,18 +26,19 @@ pub fn Policy.is_reported(
   is_pass = doubt is :unknown_plan(plan) and @passes.has(plan)
   if not is_pass { return true }
 
-  is_served = @running_row(current) is some(row) and not @is_on_hold(row)
+  running = @running_row(current)
+  is_served = running is some(row) and not @is_on_hold(row)
   is_away = service == :delivery and billed.any(paid => @is_on_hold(paid))
   is_locked_out = not is_served and not is_away and @is_paid_for(@today, service, billed)
-  is_about_to_lapse = @running_row(current) is some(row)
-    and row.term.last <= @today + 1
-    and @is_paid_for(row.term.last + 1, service, billed)
+  if is_locked_out { return true }
 
-  is_wrong = @running_row(current) is some(row)
-    and (@is_unowed_or_on_wrong_plan(row, service, billed)
-      or (service == :delivery and billed.any(paid => @lacks_hold(row, paid))))
+  row = running else return false
+  is_about_to_lapse =
+    row.term.last <= @today + 1 and @is_paid_for(row.term.last + 1, service, billed)
 
-  is_locked_out or is_about_to_lapse or is_wrong
+  is_about_to_lapse
+    or @is_unowed_or_on_wrong_plan(row, service, billed)
+    or (service == :delivery and billed.any(paid => @lacks_hold(row, paid)))
 }
 
 // A pass may give any plan, and a row on an unlisted plan may have rules of its own.

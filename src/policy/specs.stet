@@ -1,4 +1,4 @@
-// The terms that the claims are written in. They go day by day, and call none of the code that they
+// The definitions that the claims use. They go day by day, and call none of the code that they
 // check, so that a slip can't be in both.
 part of policy
 
@@ -125,7 +125,7 @@ spec fn Policy.may_owe_on(self, day: Int, service: Service, billed: [Row]) -> Bo
 
 // Whether the service fails to reach the reader today, though they haven't told billing that
 // they're away.
-spec fn Policy.is_shut_out(self, service: Service, billed: [Row], current: Row?) -> Bool {
+spec fn Policy.is_unserved(self, service: Service, billed: [Row], current: Row?) -> Bool {
   (not runs_on(@today, current) or is_held_on(@today, current))
     and not (service == :delivery and @is_away_on(@today, billed))
 }
@@ -138,4 +138,32 @@ spec fn Policy.is_unaccounted_for(self, row: Row, service: Service, billed: [Row
     })
     and (not @owes(service, billed)
       or any paid in billed { @covers(@today, paid, billed) and paid.plan != row.plan })
+}
+
+// The next four are the reasons to list a case about a pass.
+
+// Whether the service fails to reach a reader who may have paid for it.
+spec fn Policy.is_locked_out(self, service: Service, billed: [Row], current: Row?) -> Bool {
+  @is_unserved(service, billed, current) and @may_owe_on(@today, service, billed)
+}
+
+// Whether it ends today or tomorrow, though they may have paid for the day after its last.
+spec fn Policy.is_about_to_lapse(self, service: Service, billed: [Row], current: Row?) -> Bool {
+  current is some(row)
+    and runs_on(@today, row)
+    and row.term.last - @today is 0 | 1
+    and row.term.last != end_of_calendar
+    and @may_owe_on(row.term.last + 1, service, billed)
+}
+
+// Whether it's running on one of the desk's plans, and isn't owed or has the wrong one.
+spec fn Policy.runs_unaccounted_for(self, service: Service, billed: [Row], current: Row?) -> Bool {
+  current is some(row) and runs_on(@today, row) and @is_unaccounted_for(row, service, billed)
+}
+
+// Whether delivery is running, and lacks a day that billing has on hold, today or later.
+spec fn Policy.runs_without_hold(self, service: Service, billed: [Row], current: Row?) -> Bool {
+  service == :delivery and runs_on(@today, current) and any day: Day {
+    day >= @today and @is_away_on(day, billed) and not is_held_on(day, current)
+  }
 }
