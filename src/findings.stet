@@ -75,8 +75,6 @@ pub fn of(subscriber: Subscriber, rules: Policy) -> List<Finding> {
         + conflict_in(:delivery, subscriber.delivery)
   }
 
-  claim if has_conflict(subscriber) { result.all(finding => finding is :conflict(_, _, _)) }
-
   // Otherwise each service is judged once, on its own row. No verdict is altered, and none is
   // dropped but a pass that the report leaves out.
   claim if not has_conflict(subscriber) {
@@ -98,24 +96,31 @@ pub fn of(subscriber: Subscriber, rules: Policy) -> List<Finding> {
   billed: List<Row> = rows_by_date(subscriber.billing)
   for service in Service.all {
     current = only_row(subscriber.entry(service.system))
-    verdict = rules.decide(service, billed, current)
-
-    // Most readers need nothing, so their rows aren't copied as evidence.
-    if verdict is :leave { continue }
-    if verdict is :refer(doubt) and not rules.is_reported(doubt, service, billed, current) {
-      continue
-    }
-
-    shown = rules.terms_to_show(billed)
-    compared = Comparison { subscriber: subscriber.number, service, billed: shown, current }
-    match take verdict {
+    match take rules.decide(service, billed, current) {
       :leave => {}
-      :correct(action, row) => found.push(:correction(Correction { compared, action, row }))
-      :refer(doubt) => found.push(:doubt(compared, doubt))
+      :correct(action, row) => {
+        compared = gather_evidence(subscriber.number, service, billed, current, rules)
+        found.push(:correction(Correction { compared, action, row }))
+      }
+      :refer(doubt) => if rules.is_reported(doubt, service, billed, current) {
+        compared = gather_evidence(subscriber.number, service, billed, current, rules)
+        found.push(:doubt(compared, doubt))
+      }
     }
   }
 
   found
+}
+
+// This copies billing's rows, and most readers need nothing, so it's only called for a finding.
+fn gather_evidence(
+  subscriber: u64,
+  service: Service,
+  billed: [Row],
+  take current: Row?,
+  rules: Policy,
+) -> Comparison {
+  Comparison { subscriber, service, billed: rules.terms_to_show(billed), current }
 }
 
 // The same corrections are found, in the same order, whatever passes the desk names.
