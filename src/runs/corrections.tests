@@ -1,0 +1,103 @@
+// What a reader with one term is sent.
+import server/scenarios { run_command }
+import ../main { arguments, at_the_desk, dry_run_arguments, sent_to, set_rows }
+
+with scenarios
+
+test "a start runs through the later of the last day owed and the replaced row's last day" {
+  at_the_desk(() => {
+    set_rows("billing", [
+      "1,daily,2027-01-01,2027-01-31,,,canceled",
+      "2,digital,2027-01-01,2027-01-31,,,active",
+    ])
+    set_rows("access", ["1,daily,2027-01-01,2027-01-31", "2,digital,2027-01-20,2027-02-05"])
+    set_rows("delivery", ["1,sunday,2027-06-01,2027-08-31,,"])
+    expect run_command(arguments).exit_code == 0
+    expect sent_to("update-delivery") == "start,1,daily,2027-01-01,2027-08-31,,\nEND,1\n"
+    expect sent_to("update-access") == "start,2,digital,2027-01-01,2027-02-14\nEND,1\n"
+  })
+}
+
+test "grace is added on the last paid day and the day before, unless the reader has canceled" {
+  at_the_desk(() => {
+    set_rows("billing", [
+      "1,digital,2026-12-08,2027-01-07,,,active",
+      "2,digital,2026-12-09,2027-01-08,,,active",
+      "3,digital,2026-12-10,2027-01-09,,,active",
+      "4,digital,2026-12-08,2027-01-07,,,canceled",
+    ])
+    set_rows("access", [
+      "1,digital,2026-01-08,2027-01-07",
+      "2,digital,2026-12-09,2027-01-08",
+      "3,digital,2026-12-10,2027-01-09",
+      "4,digital,2026-12-08,2027-01-07",
+    ])
+    set_rows("delivery", [])
+    result = run_command(arguments)
+    expect result.exit_code == 0
+    expect result.stdout.lines() == [
+      "Corrections:",
+      "  1 access: change (billing has digital 2026-12-08 to 2027-01-07; "
+        + "access has digital 2026-01-08 to 2027-01-07)",
+      "  2 access: change (billing has digital 2026-12-09 to 2027-01-08; "
+        + "access has digital 2026-12-09 to 2027-01-08)",
+    ]
+    expect sent_to("update-access")
+      == "change,1,digital,2026-01-08,2027-01-21\nchange,2,digital,2026-12-09,2027-01-22\nEND,2\n"
+  })
+}
+
+test "a row that's about to end partway through the grace is changed, but not one at its end" {
+  at_the_desk(() => {
+    set_rows("billing", [
+      "1,digital,2026-12-01,2026-12-31,,,active",
+      "2,digital,2026-11-25,2026-12-24,,,active",
+      "3,digital,2026-11-26,2026-12-25,,,active",
+      "4,digital,2026-11-26,2026-12-25,,,active",
+    ])
+    set_rows("access", [
+      "1,digital,2026-12-01,2027-01-08",
+      "2,digital,2026-11-25,2027-01-07",
+      "3,digital,2026-11-26,2027-01-07",
+      "4,digital,2026-11-26,2027-01-08",
+    ])
+    set_rows("delivery", [])
+    result = run_command(dry_run_arguments)
+    expect result.exit_code == 0
+    expect result.stdout.lines() == [
+      "Corrections:",
+      "  1 access: change (billing has digital 2026-12-01 to 2026-12-31; "
+        + "access has digital 2026-12-01 to 2027-01-08)",
+      "  3 access: change (billing has digital 2026-11-26 to 2026-12-25; "
+        + "access has digital 2026-11-26 to 2027-01-07)",
+    ]
+  })
+}
+
+test "delivery's grace comes with billing's hold, and a hold that differs still goes to a person" {
+  at_the_desk(() => {
+    set_rows("billing", [
+      "1,daily,2026-10-08,2027-01-07,2027-01-04,2027-01-10,active",
+      "2,daily,2026-10-08,2027-01-07,,,active",
+    ])
+    set_rows("access", ["1,daily,2026-10-08,2027-01-21", "2,daily,2026-10-08,2027-01-07"])
+    set_rows("delivery", [
+      "1,daily,2026-10-08,2027-01-07,2027-01-04,2027-01-10",
+      "2,daily,2026-10-08,2027-01-07,2027-01-06,2027-01-12",
+    ])
+    result = run_command(arguments)
+    term = "daily 2026-10-08 to 2027-01-07"
+    away = "{term}, on hold 2027-01-04 to 2027-01-10"
+    expect result.exit_code == 1
+    expect result.stdout
+      == "Corrections:\n"
+        + "  1 delivery: change (billing has {away}; delivery has {away})\n"
+        + "  2 access: change (billing has {term}; access has {term})\n"
+        + "For a person:\n"
+        + "  2 delivery: the vacation holds differ (billing has {term}; "
+        + "delivery has {term}, on hold 2027-01-06 to 2027-01-12)\n"
+    expect sent_to("update-access") == "change,2,daily,2026-10-08,2027-01-21\nEND,1\n"
+    expect sent_to("update-delivery")
+      == "change,1,daily,2026-10-08,2027-01-21,2027-01-04,2027-01-10\nEND,1\n"
+  })
+}
