@@ -1,24 +1,11 @@
 // A desk on a simulated machine, where the tests in runs/ try the real main. The scripts in test/
 // use real processes.
 import exec { Script }
+import json
 import server/scenarios { CommandResult, run_command, write_file }
 import ./model { Book, Effects, Newspaper }
 
 with scenarios
-
-pub const desk_json = `
-  {
-    "grace_days": 14,
-    "removal_limit": 2,
-    "plans": {
-      "digital": ["access"],
-      "sunday": ["access", "delivery"],
-      "daily": ["access", "delivery"]
-    },
-    "exports": {"billing": "billing", "access": "access", "delivery": "delivery"},
-    "updates": {"access": "update-access", "delivery": "update-delivery"}
-  }
-  `
 
 pub const arguments = "desk --date 2027-01-07 --send"
 pub const dry_run_arguments = "desk --date 2027-01-07 --dry-run"
@@ -46,21 +33,36 @@ pub const january = "digital 2027-01-01 to 2027-01-31"
 pub const february = "digital 2027-02-01 to 2027-02-28"
 pub const year = "2027-01-01,2027-12-31"
 
+// What desk.json has. A setting that's none is left out.
+pub data Settings {
+  removal_limit: Int = 2,
+  renewals: Bool? = none,
+  passes: List<Text>? = none,
+  raw: List<(Text, Text?)> = [],  // Any setting's name and JSON, in place of the usual.
+}
+
+pub fn Settings.to_json(self) -> Text {
+  var members = Map<Text, Text?>()
+  members["grace_days"] = "14"
+  members["removal_limit"] = "{@removal_limit}"
+  members["renewals"] = @renewals.map(is_allowed => "{is_allowed}")
+  members["passes"] = @passes.map(names => json.encode(names))
+  members["plans"] =
+    `{"digital": ["access"], "sunday": ["access", "delivery"], "daily": ["access", "delivery"]}`
+  members["exports"] = `{"billing": "billing", "access": "access", "delivery": "delivery"}`
+  members["updates"] = `{"access": "update-access", "delivery": "update-delivery"}`
+  for (name, value) in @raw { members[name] = value }
+
+  lines = members.filter_map((name, value) => value.map(text => "  \"{name}\": {text}"))
+  "\{\n" + lines.join(",\n") + "\n}\n"
+}
+
+pub fn set_settings(settings: Settings) { write_file("desk/desk.json", settings.to_json()) }
 pub fn set_command(line: Str, script: Script) { Exec.register("/bin/bash", script, [line]) }
 
 pub fn set_export(line: Str, text: Str) { set_command(line, Script { steps: [:stdout(text)] }) }
 
 pub fn set_rows(name: Str, rows: [Text]) { set_export(name, model.with_count(rows)) }
-
-pub fn set_renewals(renewals: Bool, limit: Int = 2) {
-  settings = "limit\": {limit}, \"renewals\": {renewals}"
-  write_file("desk/desk.json", desk_json.replace(`limit": 2`, settings))
-}
-
-pub fn set_passes(passes: Str = `["staff", "library"]`, renewals: Bool = false, limit: Int = 2) {
-  settings = "limit\": {limit}, \"renewals\": {renewals}, \"passes\": {passes}"
-  write_file("desk/desk.json", desk_json.replace(`limit": 2`, settings))
-}
 
 pub fn set_up(paper: Newspaper, limit: Int) {
   write_file("desk/desk.json", paper.desk_json(limit))
@@ -68,7 +70,7 @@ pub fn set_up(paper: Newspaper, limit: Int) {
 }
 
 pub fn at_the_desk(scene: fn()) {
-  scenarios.run(main, autostart: false, files: [("desk/desk.json", desk_json)], () => {
+  scenarios.run(main, autostart: false, files: [("desk/desk.json", Settings {}.to_json())], () => {
     set_export("billing", billing)
     set_export("access", access)
     set_export("delivery", delivery)

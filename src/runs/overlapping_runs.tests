@@ -1,15 +1,17 @@
 // Several runs at the same time.
 import exec { Script }
 import io
-import server/scenarios { CommandResult, run_command, start_command, wait, write_file }
-import ../main { arguments, at_the_desk, billing, desk_json, dry_run_arguments, set_command }
+import server/scenarios { CommandResult, run_command, start_command, wait }
+import ../main {
+  Settings, arguments, at_the_desk, billing, dry_run_arguments, set_command, set_settings,
+}
 
 with scenarios
 
 // Puts a copy of the desk in its place.
 fn replace_the_desk() {
   scenarios.main_host().run_function(() => io.rename("desk", "trial"))
-  write_file("desk/desk.json", desk_json)
+  set_settings(Settings {})
 }
 
 test "while one run is sending, another is refused unless it's a dry run" {

@@ -1,10 +1,13 @@
 // Which cases about the desk's passes are listed.
 import server/scenarios { CommandResult, run_command }
-import ../main { arguments, at_the_desk, january, run_for_effects, set_passes, set_rows, year }
+import ../main {
+  Settings, arguments, at_the_desk, january, run_for_effects, set_rows, set_settings, year,
+}
 import ../model { Effects }
 
 with scenarios
 
+const with_passes = Settings { renewals: false, passes: ["staff", "library"] }
 const staff_case = "the desk has no plan called staff"
 
 // Returns the report's line for a year on an unlisted plan, with no billing row.
@@ -14,14 +17,14 @@ fn unbilled(number: Int, service: Str, plan: Str) -> Text {
 }
 
 test "a pass in a service's own row is left out, but only if the desk names it" {
-  passes: Text? = each(`["staff", "library"]`, "[]", none)
+  passes: List<Text>? = each(["staff", "library"], [], none)
   at_the_desk(() => {
-    if passes is some(setting) { set_passes(setting) }
+    set_settings(Settings { passes })
     set_rows("billing", [])
     set_rows("access", ["1,staff,{year}"])
     set_rows("delivery", ["1,staff,{year},,"])
     stdout = "For a person:\n" + unbilled(1, "access", "staff") + unbilled(1, "delivery", "staff")
-    is_listed = passes is none or passes == "[]"
+    is_listed = passes is none | some([])
     expect run_command(arguments)
       == if is_listed { CommandResult { exit_code: 1, stdout } } else { CommandResult {} }
     expect Exec.calls.size == 3
@@ -30,7 +33,7 @@ test "a pass in a service's own row is left out, but only if the desk names it" 
 
 test "a pass in billing is left out too, and may be named twice" {
   at_the_desk(() => {
-    set_passes(`["library", "staff", "library"]`)
+    set_settings(Settings { passes: ["library", "staff", "library"] })
     set_rows("billing", ["1,library,{year},,,active", "2,digital,2027-01-01,2027-01-31,,,active"])
     set_rows("access", ["1,library,{year}"])
     set_rows("delivery", [])
@@ -45,7 +48,7 @@ test "a pass in billing is left out too, and may be named twice" {
 
 test "only a pass's exact name is left out" {
   at_the_desk(() => {
-    set_passes()
+    set_settings(with_passes)
     set_rows("billing", [])
     set_rows("access", ["1,staff,{year}", "2,Staff,{year}", "3,comp,{year}"])
     set_rows("delivery", [])
@@ -56,7 +59,7 @@ test "only a pass's exact name is left out" {
 
 test "a pass that's left out isn't stopped, and doesn't count toward the limit" {
   at_the_desk(() => {
-    set_passes(limit: 1)
+    set_settings(Settings { ..with_passes, removal_limit: 1 })
     set_rows("billing", ["1,digital,2026-01-01,2026-11-30,,,active"])
     set_rows("access", ["1,staff,{year}", "2,digital,{year}", "3,library,{year}"])
     set_rows("delivery", [])
@@ -72,7 +75,7 @@ test "a pass that's left out isn't stopped, and doesn't count toward the limit" 
 
 test "with renewals, a pass that's renewed or still to come is left out" {
   at_the_desk(() => {
-    set_passes(renewals: true)
+    set_settings(Settings { ..with_passes, renewals: true })
     set_rows("billing", [
       "1,library,2028-01-01,2028-12-31,,,active",
       "1,library,{year},,,active",
@@ -86,7 +89,7 @@ test "with renewals, a pass that's renewed or still to come is left out" {
 
 test "a paying reader's pass is listed only if they're locked out, or are about to be" {
   at_the_desk(() => {
-    set_passes(renewals: true)
+    set_settings(Settings { ..with_passes, renewals: true })
     set_rows("billing", [
       "1,digital,2027-01-01,2027-01-31,,,active",
       "2,digital,2027-01-01,2027-01-31,,,active",
@@ -116,7 +119,7 @@ test "a paying reader's pass is listed only if they're locked out, or are about 
 
 test "a pass to come doesn't hide a wrong plan, or a hold that delivery lacks" {
   at_the_desk(() => {
-    set_passes(renewals: true)
+    set_settings(Settings { ..with_passes, renewals: true })
     set_rows("billing", [
       "1,daily,2027-01-01,2027-01-31,,,active",
       "1,staff,2027-02-01,2027-12-31,,,active",
@@ -147,7 +150,7 @@ test "a pass to come doesn't hide a wrong plan, or a hold that delivery lacks" {
 
 test "a pass to come doesn't hide a service that's running and isn't owed" {
   at_the_desk(() => {
-    set_passes(renewals: true)
+    set_settings(Settings { ..with_passes, renewals: true })
     set_rows("billing", [
       "1,daily,2025-01-01,2025-06-30,,,canceled",
       "1,staff,2028-01-01,2028-12-31,,,active",
@@ -172,7 +175,7 @@ test "a pass to come doesn't hide a service that's running and isn't owed" {
 
 test "delivery on a pass is listed if it lacks a day of billing's hold, today or later" {
   at_the_desk(() => {
-    set_passes()
+    set_settings(with_passes)
     set_rows("billing", [
       "1,staff,{year},2027-01-05,2027-01-07,active",
       "2,staff,{year},2027-02-01,2027-02-10,active",
@@ -200,7 +203,7 @@ test "delivery on a pass is listed if it lacks a day of billing's hold, today or
 
 test "a pass is left out if the service is right, isn't running, or is on a pass today" {
   at_the_desk(() => {
-    set_passes(renewals: true)
+    set_settings(Settings { ..with_passes, renewals: true })
     set_rows("billing", [
       "1,daily,2027-01-01,2027-01-31,2027-01-05,2027-01-20,active",
       "1,staff,2027-02-01,2027-12-31,,,active",

@@ -1,7 +1,7 @@
 // The desk's limit on removals.
-import server/scenarios { CommandResult, run_command, write_file }
+import server/scenarios { CommandResult, run_command }
 import ../main {
-  arguments, at_the_desk, december, desk_json, run_for_effects, sent_to, set_renewals, set_rows,
+  Settings, arguments, at_the_desk, december, run_for_effects, sent_to, set_rows, set_settings,
   set_up, starts, stops,
 }
 import ../model { Newspaper }
@@ -26,7 +26,7 @@ test "removals up to the limit are sent along with the other corrections" {
 
 test "if both systems' removals together exceed the limit, only the other corrections are sent" {
   at_the_desk(() => {
-    write_file("desk/desk.json", desk_json.replace(`limit": 2`, `limit": 1`))
+    set_settings(Settings { removal_limit: 1 })
     result = run_command(arguments)
     expect result.exit_code == 1
     expect result.stdout
@@ -38,7 +38,7 @@ test "if both systems' removals together exceed the limit, only the other correc
 
 test "a start keeps the months of a later row, and isn't held back by a limit of 0" {
   at_the_desk(() => {
-    write_file("desk/desk.json", desk_json.replace(`limit": 2`, `limit": 0`))
+    set_settings(Settings { removal_limit: 0 })
     set_rows("billing", ["1,digital,2027-01-01,2027-01-31,,,active"])
     set_rows("access", ["1,digital,2027-02-01,2027-12-31", "2,digital,2026-01-01,2027-12-31"])
     set_rows("delivery", [])
@@ -57,7 +57,7 @@ test "a start keeps the months of a later row, and isn't held back by a limit of
 
 test "a reader whose last term has run out is stopped, and counts toward the limit" {
   at_the_desk(() => {
-    set_renewals(true, limit: 1)
+    set_settings(Settings { removal_limit: 1, renewals: true })
     set_rows("billing", [
       "1,digital,2026-11-01,2026-11-30,,,active",
       "1,digital,2026-10-01,2026-10-31,,,active",

@@ -1,8 +1,8 @@
 // Readers with many terms, at a desk that allows renewals.
 import server/scenarios { CommandResult, run_command }
 import ../main {
-  arguments, at_the_desk, december, dry_run_arguments, february, january, sent_to, set_renewals,
-  set_rows,
+  Settings, arguments, at_the_desk, december, dry_run_arguments, february, january, sent_to,
+  set_rows, set_settings,
 }
 import ../model
 
@@ -11,7 +11,7 @@ with scenarios
 test "an early renewal is followed if the desk allows renewals, and is a conflict otherwise" {
   renewals: Bool? = each(true, false, none)
   at_the_desk(() => {
-    if renewals is some(setting) { set_renewals(setting) }
+    set_settings(Settings { renewals })
     set_rows("billing", [
       "1,digital,2027-01-01,2027-01-31,,,active", "1,digital,2027-02-01,2027-02-28,,,active",
     ])
@@ -34,7 +34,7 @@ test "an early renewal is followed if the desk allows renewals, and is a conflic
 
 test "terms may come in any order, and identical rows count as one" {
   at_the_desk(() => {
-    set_renewals(true)
+    set_settings(Settings { renewals: true })
     set_rows("billing", [
       "2,digital,2027-02-01,2027-02-28,,,canceled",
       "2,digital,2026-12-01,2026-12-31,,,active",
@@ -57,7 +57,7 @@ test "terms may come in any order, and identical rows count as one" {
 
 test "with renewals, billing rows conflict if they share a day, and access rows if they differ" {
   at_the_desk(() => {
-    set_renewals(true)
+    set_settings(Settings { renewals: true })
     set_rows("billing", [
       "1,digital,2027-01-01,2027-01-31,,,active",
       "1,digital,2026-12-01,2026-12-31,,,active",
@@ -83,7 +83,7 @@ test "with renewals, billing rows conflict if they share a day, and access rows 
 
 test "a start runs across a gap between terms only if grace fills it" {
   at_the_desk(() => {
-    set_renewals(true)
+    set_settings(Settings { renewals: true })
     set_rows("billing", [
       "1,digital,2026-12-01,2026-12-31,,,active",
       "1,digital,2027-01-15,2027-02-14,,,active",
@@ -115,7 +115,7 @@ test "a start runs across a gap between terms only if grace fills it" {
 
 test "each service follows its own stretch through a change of plan" {
   at_the_desk(() => {
-    set_renewals(true)
+    set_settings(Settings { renewals: true })
     set_rows("billing", [
       "1,daily,2027-01-01,2027-01-31,,,active",
       "1,digital,2027-02-05,2027-03-04,,,active",
@@ -161,7 +161,7 @@ test "each service follows its own stretch through a change of plan" {
 
 test "delivery gets the holds of all terms as one, or else goes to a person" {
   at_the_desk(() => {
-    set_renewals(true)
+    set_settings(Settings { renewals: true })
     set_rows("billing", [
       "1,daily,2027-01-01,2027-01-31,2027-01-25,2027-01-31,active",
       "1,daily,2027-02-01,2027-02-28,2027-02-01,2027-02-05,active",
@@ -217,7 +217,7 @@ test "delivery gets the holds of all terms as one, or else goes to a person" {
 
 test "a term to come sends an early service, or its own unlisted plan, to a person" {
   at_the_desk(() => {
-    set_renewals(true)
+    set_settings(Settings { renewals: true })
     set_rows("billing", [
       "1,digital,2027-01-01,2027-01-31,,,active",
       "1,daily,2027-02-01,2027-02-28,,,active",

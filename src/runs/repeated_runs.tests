@@ -1,6 +1,8 @@
 // Runs that follow one another, with their corrections applied in between.
 import server/scenarios { run_command }
-import ../main { arguments, at_the_desk, sent_to, set_export, set_renewals, set_rows, set_up }
+import ../main {
+  Settings, arguments, at_the_desk, sent_to, set_export, set_rows, set_settings, set_up,
+}
 import ../model { Book, Newspaper }
 import ./newspapers { large_newspaper, renewing_newspaper }
 
@@ -53,7 +55,7 @@ test "with daily runs, even if any one fails, a service lasts through its grace 
 test "with daily runs, even if any one fails, a service lasts across renewals and a gap" {
   failed_day = each(1..=25)
   at_the_desk(() => {
-    set_renewals(true)
+    set_settings(Settings { renewals: true })
     var rows: List<Text> = ["1,digital,2026-12-04,2027-01-03"]
     set_rows("billing", [
       "1,digital,2027-01-15,2027-01-21,,,canceled",

@@ -1,8 +1,8 @@
 // Settings that are refused, and settings that begin with a byte-order mark.
 import server/scenarios { CommandResult, run_command, write_file }
 import ../main {
-  arguments, at_the_desk, desk_json, dry_run_arguments, february, january, sent_to, set_export,
-  set_passes, set_rows, year,
+  Settings, arguments, at_the_desk, dry_run_arguments, february, january, sent_to, set_export,
+  set_rows, set_settings, year,
 }
 
 with scenarios
@@ -11,23 +11,23 @@ const mark = "\u{feff}"
 
 test "bad settings start no command" {
   at_the_desk(() => {
-    (from, to) = each(
-      ("14", "-1"),
-      ("grace_days", "grace"),
-      (`: "billing"`, `: " "`),
-      (`["access"]`, `["web"]`),
-      (`"plans"`, `"renewals": "yes", "plans"`),
+    raw: List<(Text, Text?)> = each(
+      [("grace_days", "-1")],
+      [("grace_days", none), ("grace", "14")],
+      [("exports", `{"billing": " ", "access": "access", "delivery": "delivery"}`)],
+      [("plans", `{"digital": ["web"]}`)],
+      [("renewals", `"yes"`)],
     )
-    write_file("desk/desk.json", desk_json.replace(from, to))
+    set_settings(Settings { raw })
     expect run_command(arguments).exit_code == 2 and Exec.calls.is_empty()
   })
 }
 
 test "passes that aren't a list of names, or that name a plan, start no command" {
   at_the_desk(() => {
-    set_passes(
+    passes: Text =
       each(`["staff", "digital"]`, `"staff"`, "null", `{}`, `["staff", 1]`, "[null]", `[""]`)
-    )
+    set_settings(Settings { raw: [("passes", passes)] })
     result = run_command(each(arguments, dry_run_arguments))
     expect result.exit_code == 2 and result.stdout == "" and Exec.calls.is_empty()
     expect result.stderr.contains("passes")
@@ -36,7 +36,7 @@ test "passes that aren't a list of names, or that name a plan, start no command"
 
 test "settings that begin with a byte-order mark let a locked-out reader in" {
   at_the_desk(() => {
-    write_file("desk/desk.json", mark + desk_json)
+    write_file("desk/desk.json", mark + Settings {}.to_json())
     set_rows("billing", ["1,digital,2027-01-01,2027-01-31,,,active"])
     set_rows("access", [])
     set_rows("delivery", [])
@@ -51,7 +51,7 @@ test "settings that begin with a byte-order mark let a locked-out reader in" {
 
 test "settings with a mark and CR LF keep their renewals and passes in a dry run" {
   at_the_desk(() => {
-    settings = desk_json.replace(`"plans"`, `"renewals": true, "passes": ["staff"], "plans"`)
+    settings = Settings { renewals: true, passes: ["staff"] }.to_json()
     write_file("desk/desk.json", mark + settings.replace("\n", "\r\n"))
     set_rows("billing", [
       "1,digital,2027-01-01,2027-01-31,,,active", "1,digital,2027-02-01,2027-02-28,,,active",
@@ -71,7 +71,7 @@ test "settings with a mark and CR LF keep their renewals and passes in a dry run
 
 test "the removal limit holds when the settings and all three exports begin with a mark" {
   at_the_desk(() => {
-    write_file("desk/desk.json", mark + desk_json.replace(`limit": 2`, `limit": 0`))
+    write_file("desk/desk.json", mark + Settings { removal_limit: 0 }.to_json())
     set_export("billing", "{mark}1,daily,2027-01-01,2027-01-31,,,active\nEND,1\n")
     set_export(
       "access",
@@ -95,7 +95,10 @@ test "bad settings get the same message with or without a mark, and two marks ar
   (settings, problem) = each(
     (`{"grace_days": -1}`, ":1: grace_days must be 0 to 4294967295"),
     ("{mark}\{\"grace_days\": -1}", ":1: grace_days must be 0 to 4294967295"),
-    ("{mark}{mark}{desk_json}", " must be JSON, but starts with a byte order mark (U+FEFF)"),
+    (
+      mark + mark + Settings {}.to_json(),
+      " must be JSON, but starts with a byte order mark (U+FEFF)",
+    ),
   )
   at_the_desk(() => {
     write_file("desk/desk.json", settings)
