@@ -2,7 +2,7 @@
 // use real processes.
 import exec { Script }
 import json
-import server/scenarios { CommandResult, run_command, write_file }
+import server/scenarios { run_command, write_file }
 import ./model { Book, Effects, Newspaper }
 
 with scenarios
@@ -17,20 +17,22 @@ pub const billing =
 pub const access = "2,daily,2026-01-01,2027-12-31\nEND,1\n"
 pub const delivery = "2,daily,2026-01-01,2027-12-31,,\nEND,1\n"
 
-pub const starts =
-  "  1 access: start (billing has daily 2027-01-01 to 2027-01-31; access has nothing)\n"
-    + "  1 delivery: start (billing has daily 2027-01-01 to 2027-01-31; delivery has nothing)\n"
+// The report's lines for those two readers.
+pub const starts: List<Text> = ["access", "delivery"].map(service => {
+  "  1 {service}: start (billing has daily 2027-01-01 to 2027-01-31; {service} has nothing)"
+})
 
-pub const stops = ["access", "delivery"]
-  .map(service => {
-    "  2 {service}: stop (billing has daily 2026-01-01 to 2026-11-30; "
-      + "{service} has daily 2026-01-01 to 2027-12-31)\n"
-  })
-  .join("")
+pub const stops: List<Text> = ["access", "delivery"].map(service => {
+  "  2 {service}: stop (billing has daily 2026-01-01 to 2026-11-30; "
+    + "{service} has daily 2026-01-01 to 2027-12-31)"
+})
 
+// Terms as the report words them.
 pub const december = "digital 2026-12-01 to 2026-12-31"
 pub const january = "digital 2027-01-01 to 2027-01-31"
 pub const february = "digital 2027-02-01 to 2027-02-28"
+
+// All of 2027, as a row's two cells.
 pub const year = "2027-01-01,2027-12-31"
 
 // What desk.json has. A setting that's none is left out.
@@ -59,12 +61,10 @@ pub fn Settings.to_json(self) -> Text {
 
 pub fn set_settings(settings: Settings) { write_file("desk/desk.json", settings.to_json()) }
 pub fn set_command(line: Str, script: Script) { Exec.register("/bin/bash", script, [line]) }
-
 pub fn set_export(line: Str, text: Str) { set_command(line, Script { steps: [:stdout(text)] }) }
-
 pub fn set_rows(name: Str, rows: [Text]) { set_export(name, model.with_count(rows)) }
 
-pub fn set_up(paper: Newspaper, limit: Int) {
+pub fn set_newspaper(paper: Newspaper, limit: Int) {
   write_file("desk/desk.json", paper.desk_json(limit))
   for book in Book.all { set_export(book.name, model.with_count(paper.rows(book))) }
 }
@@ -82,23 +82,33 @@ pub fn at_the_desk(scene: fn()) {
   })
 }
 
-// Returns what was piped to this command, or none if it wasn't run.
-pub fn sent_to(line: Str) -> Text? {
-  Exec.stdin_of(try Exec.calls.find_where(words => words.has(line)))
-}
-
-pub fn run_for_effects() -> Effects {
-  result = run_command(arguments)
+// Runs the program to its end. Compare the result with `finished`, `refused` or `nothing_sent`.
+pub fn run(command_line: Str = arguments) -> Effects {
+  first_call = Exec.calls.size
+  result = run_command(command_line)
   Effects {
     exit_code: result.exit_code,
     report: result.stdout,
-    to_access: sent_to("update-access"),
-    to_delivery: sent_to("update-delivery"),
+    messages: result.stderr,
+    commands_started: Exec.calls.size - first_call,
+    to_access: input_of("update-access", first_call),
+    to_delivery: input_of("update-delivery", first_call),
   }
 }
 
-pub fn expect_nothing_sent(result: CommandResult, reason: Str) {
-  stderr = "who-gets-the-paper: {reason}; no corrections were sent\n"
-  expect result == CommandResult { exit_code: 3, stderr }
-  expect Exec.calls.size == 3
+// Returns what was piped to this command, or none if it hasn't been run since that call.
+fn input_of(line: Str, first_call: Size) -> Text? {
+  offset = try Exec.calls[first_call..].find_where(words => words.has(line))
+  Exec.stdin_of(first_call + offset)
+}
+
+// The effects of a run that isn't started.
+pub fn refused(message: Str) -> Effects {
+  Effects { exit_code: 2, messages: "who-gets-the-paper: {message}\n", commands_started: 0 }
+}
+
+// The effects of a run that a bad export stops.
+pub fn nothing_sent(reason: Str) -> Effects {
+  messages = "who-gets-the-paper: {reason}; no corrections were sent\n"
+  Effects { exit_code: 3, messages, commands_started: 3 }
 }

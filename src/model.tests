@@ -293,9 +293,9 @@ pub fn Newspaper.rows(self, book: Book) -> List<Text> {
   rows
 }
 
-pub fn with_count(lines: [Text]) -> Text {
-  lines.map(line => "{line}\n").join("") + "END,{lines.size}\n"
-}
+pub fn as_lines(lines: [Text]) -> Text { lines.map(line => "{line}\n").join("") }
+
+pub fn with_count(lines: [Text]) -> Text { as_lines(lines) + "END,{lines.size}\n" }
 
 pub fn Newspaper.desk_json(self, limit: Int) -> Text {
   """
@@ -323,23 +323,49 @@ fn Newspaper.items(self) -> List<Item> {
 pub fn Newspaper.removals(self) -> Int { @items().count(item => item.is_stop) }
 
 // All that a run lets anyone see. An update's input is none if it isn't run.
-pub data Effects { exit_code: Int, report: Text, to_access: Text?, to_delivery: Text? }
+pub data Effects {
+  exit_code: Int,
+  report: Text = "",
+  messages: Text = "",
+  commands_started: Int,
+  to_access: Text? = none,
+  to_delivery: Text? = none,
+}
 
-fn section(title: Str, items: [Item]) -> Text {
-  if items.is_empty() {
-    ""
-  } else {
-    "{title}:\n" + items.map(item => "  {item.words}\n").join("")
+// Returns the effects of a run in which nothing fails, from the lines of its report and updates.
+pub fn finished(
+  exit_code: Int = 0,
+  report: List<Text> = [],
+  to_access: List<Text> = [],
+  to_delivery: List<Text> = [],
+) -> Effects {
+  var messages = "", commands_started = Book.all.size
+  for (service, count) in [(Book.access, to_access.size), (Book.delivery, to_delivery.size)] {
+    if count == 0 { continue }
+    corrections = count.with_noun("correction", "corrections")
+    messages.add("who-gets-the-paper: sent {corrections} to {service}\n")
+    commands_started += 1
+  }
+
+  Effects {
+    exit_code,
+    report: as_lines(report),
+    messages,
+    commands_started,
+    to_access: if to_access.is_empty() { none } else { with_count(to_access) },
+    to_delivery: if to_delivery.is_empty() { none } else { with_count(to_delivery) },
   }
 }
 
-fn input_of(service: Book, sent: [Item]) -> Text? {
-  lines: List<Text> = sent.filter_map(item => {
+fn section(title: Str, items: [Item]) -> List<Text> {
+  if items.is_empty() { [] } else { ["{title}:"] + items.map(item => "  {item.words}") }
+}
+
+fn lines_for(service: Book, sent: [Item]) -> List<Text> {
+  sent.filter_map(item => {
     (target, line) = try item.update
     if target == service { line } else { none }
   })
-
-  if lines.is_empty() { none } else { with_count(lines) }
 }
 
 pub fn Newspaper.effects(self, limit: Int) -> Effects {
@@ -348,14 +374,14 @@ pub fn Newspaper.effects(self, limit: Int) -> Effects {
   cases = items.filter(item => item.update is none)
   held = items.filter(item => item.is_stop and removals > limit)
   sent = items.filter(item => item.update is not none and not held.has(item))
-  Effects {
+  finished(
     exit_code: if cases.is_empty() and held.is_empty() { 0 } else { 1 },
     report: section("Corrections", sent)
       + section("For a person", cases)
       + section("Removals held for a person ({removals} found, limit {limit})", held),
-    to_access: input_of(:access, sent),
-    to_delivery: input_of(:delivery, sent),
-  }
+    to_access: lines_for(:access, sent),
+    to_delivery: lines_for(:delivery, sent),
+  )
 }
 
 fn number_in(row: Str) -> Int {

@@ -1,7 +1,7 @@
 // Whole newspapers, compared with the plain version in model.tests.
 import random
 import server/scenarios
-import ../main { at_the_desk, run_for_effects, set_up }
+import ../main { at_the_desk, run, set_newspaper }
 import ../model { Effects, Newspaper }
 import ./newspapers { large_newspaper, renewing_newspaper }
 
@@ -11,8 +11,8 @@ with scenarios
 fn expect_to_match_model(paper: Newspaper) {
   limit = max(paper.removals() + each(-1, 0, 1), 0)
   at_the_desk(() => {
-    set_up(paper, limit)
-    expect run_for_effects() == paper.effects(limit)
+    set_newspaper(paper, limit)
+    expect run() == paper.effects(limit)
   })
 }
 
@@ -65,8 +65,8 @@ test "the order of a reader's billing rows changes only which two a conflict sho
   }
 
   at_the_desk(() => {
-    set_up(paper, limit)
-    expect without_conflicting_rows(run_for_effects()) == expected
+    set_newspaper(paper, limit)
+    expect without_conflicting_rows(run()) == expected
   })
 }
 
@@ -75,8 +75,8 @@ test "allowing renewals makes no difference to readers with only one term" {
   paper.readers.retain(reader => reader.extra is not some((:billing, _)))
   limit = paper.removals()
   at_the_desk(() => {
-    set_up(Newspaper { ..paper, renewals: each(false, true) }, limit)
-    expect run_for_effects() == paper.effects(limit)
+    set_newspaper(Newspaper { ..paper, renewals: each(false, true) }, limit)
+    expect run() == paper.effects(limit)
   })
 }
 
@@ -92,7 +92,7 @@ test "naming a pass changes nothing that's sent or counted, and no line about an
   plain = each(large_newspaper(), renewing_newspaper(3))
   limit = plain.removals() - each(0, 1)
   at_the_desk(() => {
-    set_up(Newspaper { ..plain, has_pass: true }, limit)
-    expect without_staff_cases(run_for_effects()) == without_staff_cases(plain.effects(limit))
+    set_newspaper(Newspaper { ..plain, has_pass: true }, limit)
+    expect without_staff_cases(run()) == without_staff_cases(plain.effects(limit))
   })
 }

@@ -1,10 +1,10 @@
 // Exports that don't end cleanly.
 import exec { Script }
-import server/scenarios { run_command }
+import server/scenarios
 import ../main {
-  access, arguments, at_the_desk, delivery, expect_nothing_sent, set_command, set_export, set_up,
+  access, at_the_desk, delivery, nothing_sent, run, set_command, set_export, set_newspaper,
 }
-import ../model { Book, DrawnRow, Newspaper, Reader }
+import ../model { Book, DrawnRow, Effects, Newspaper, Reader }
 import ./newspapers { large_newspaper }
 
 with scenarios
@@ -42,7 +42,7 @@ fn damaged_export(rows: List<Text>, damage: Damage) -> Text {
 // The second half of the damaged export comes long after the others have ended.
 fn expect_damage_to_stop_all(paper: Newspaper, book: Book, damage: Damage) {
   at_the_desk(() => {
-    set_up(paper, paper.removals())
+    set_newspaper(paper, paper.removals())
     text = damaged_export(paper.rows(book), damage)
     half = text.size / 2
     set_command(book.name, Script {
@@ -50,9 +50,9 @@ fn expect_damage_to_stop_all(paper: Newspaper, book: Book, damage: Damage) {
       code: if damage is :exits_badly { 1 } else { 0 },
     })
 
-    result = run_command(arguments)
-    expect result.exit_code == 3 and result.stdout == "" and Exec.calls.size == 3
-    expect result.stderr.starts_with("who-gets-the-paper: the {book} export")
+    seen = run()
+    expect seen == Effects { exit_code: 3, messages: seen.messages, commands_started: 3 }
+    expect seen.messages.starts_with("who-gets-the-paper: the {book} export")
   })
 }
 
@@ -60,7 +60,7 @@ test "an export that fails, even long after its closing count, prevents all corr
   at_the_desk(() => {
     name = each("billing", "access", "delivery")
     set_command(name, Script { steps: [:stdout("END,0\n"), :sleep(1m)], code: 5 })
-    expect_nothing_sent(run_command(arguments), "the {name} export failed: it ended with status 5")
+    expect run() == nothing_sent("the {name} export failed: it ended with status 5")
   })
 }
 
@@ -68,17 +68,14 @@ test "an export with no closing count prevents all corrections" {
   at_the_desk(() => {
     set_export("delivery", delivery.replace("END,1\n", ""))
     reason = "the delivery export, line 1: it ends without its closing count"
-    expect_nothing_sent(run_command(arguments), reason)
+    expect run() == nothing_sent(reason)
   })
 }
 
 test "an export that goes out of order after the others have ended prevents all corrections" {
   at_the_desk(() => {
     set_export("access", "9,daily,2026-01-01,2027-12-31\n1,daily,2026-01-01,2027-12-31\nEND,2\n")
-    expect_nothing_sent(
-      run_command(arguments),
-      "the access export, line 2: subscriber 1 comes after 9",
-    )
+    expect run() == nothing_sent("the access export, line 2: subscriber 1 comes after 9")
   })
 }
 
@@ -93,7 +90,7 @@ test "the desk is told what's wrong with an export" {
     )
 
     set_export("access", text)
-    expect_nothing_sent(run_command(arguments), "the access export, {flaw}")
+    expect run() == nothing_sent("the access export, {flaw}")
   })
 }
 

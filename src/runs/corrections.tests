@@ -1,6 +1,7 @@
 // What a reader with one term is sent.
-import server/scenarios { run_command }
-import ../main { arguments, at_the_desk, dry_run_arguments, sent_to, set_rows }
+import server/scenarios
+import ../main { at_the_desk, dry_run_arguments, january, run, set_rows }
+import ../model { finished }
 
 with scenarios
 
@@ -12,9 +13,17 @@ test "a start runs through the later of the last day owed and the replaced row's
     ])
     set_rows("access", ["1,daily,2027-01-01,2027-01-31", "2,digital,2027-01-20,2027-02-05"])
     set_rows("delivery", ["1,sunday,2027-06-01,2027-08-31,,"])
-    expect run_command(arguments).exit_code == 0
-    expect sent_to("update-delivery") == "start,1,daily,2027-01-01,2027-08-31,,\nEND,1\n"
-    expect sent_to("update-access") == "start,2,digital,2027-01-01,2027-02-14\nEND,1\n"
+    expect run()
+      == finished(
+        report: [
+          "Corrections:",
+          "  1 delivery: start (billing has daily 2027-01-01 to 2027-01-31, canceled; "
+            + "delivery has sunday 2027-06-01 to 2027-08-31)",
+          "  2 access: start (billing has {january}; access has digital 2027-01-20 to 2027-02-05)",
+        ],
+        to_access: ["start,2,digital,2027-01-01,2027-02-14"],
+        to_delivery: ["start,1,daily,2027-01-01,2027-08-31,,"],
+      )
   })
 }
 
@@ -33,17 +42,19 @@ test "grace is added on the last paid day and the day before, unless the reader 
       "4,digital,2026-12-08,2027-01-07",
     ])
     set_rows("delivery", [])
-    result = run_command(arguments)
-    expect result.exit_code == 0
-    expect result.stdout.lines() == [
-      "Corrections:",
-      "  1 access: change (billing has digital 2026-12-08 to 2027-01-07; "
-        + "access has digital 2026-01-08 to 2027-01-07)",
-      "  2 access: change (billing has digital 2026-12-09 to 2027-01-08; "
-        + "access has digital 2026-12-09 to 2027-01-08)",
-    ]
-    expect sent_to("update-access")
-      == "change,1,digital,2026-01-08,2027-01-21\nchange,2,digital,2026-12-09,2027-01-22\nEND,2\n"
+    expect run()
+      == finished(
+        report: [
+          "Corrections:",
+          "  1 access: change (billing has digital 2026-12-08 to 2027-01-07; "
+            + "access has digital 2026-01-08 to 2027-01-07)",
+          "  2 access: change (billing has digital 2026-12-09 to 2027-01-08; "
+            + "access has digital 2026-12-09 to 2027-01-08)",
+        ],
+        to_access: [
+          "change,1,digital,2026-01-08,2027-01-21", "change,2,digital,2026-12-09,2027-01-22",
+        ],
+      )
   })
 }
 
@@ -62,15 +73,13 @@ test "a row that's about to end partway through the grace is changed, but not on
       "4,digital,2026-11-26,2027-01-08",
     ])
     set_rows("delivery", [])
-    result = run_command(dry_run_arguments)
-    expect result.exit_code == 0
-    expect result.stdout.lines() == [
+    expect run(dry_run_arguments) == finished(report: [
       "Corrections:",
       "  1 access: change (billing has digital 2026-12-01 to 2026-12-31; "
         + "access has digital 2026-12-01 to 2027-01-08)",
       "  3 access: change (billing has digital 2026-11-26 to 2026-12-25; "
         + "access has digital 2026-11-26 to 2027-01-07)",
-    ]
+    ])
   })
 }
 
@@ -85,19 +94,21 @@ test "delivery's grace comes with billing's hold, and a hold that differs still 
       "1,daily,2026-10-08,2027-01-07,2027-01-04,2027-01-10",
       "2,daily,2026-10-08,2027-01-07,2027-01-06,2027-01-12",
     ])
-    result = run_command(arguments)
     term = "daily 2026-10-08 to 2027-01-07"
     away = "{term}, on hold 2027-01-04 to 2027-01-10"
-    expect result.exit_code == 1
-    expect result.stdout
-      == "Corrections:\n"
-        + "  1 delivery: change (billing has {away}; delivery has {away})\n"
-        + "  2 access: change (billing has {term}; access has {term})\n"
-        + "For a person:\n"
-        + "  2 delivery: the vacation holds differ (billing has {term}; "
-        + "delivery has {term}, on hold 2027-01-06 to 2027-01-12)\n"
-    expect sent_to("update-access") == "change,2,daily,2026-10-08,2027-01-21\nEND,1\n"
-    expect sent_to("update-delivery")
-      == "change,1,daily,2026-10-08,2027-01-21,2027-01-04,2027-01-10\nEND,1\n"
+    expect run()
+      == finished(
+        exit_code: 1,
+        report: [
+          "Corrections:",
+          "  1 delivery: change (billing has {away}; delivery has {away})",
+          "  2 access: change (billing has {term}; access has {term})",
+          "For a person:",
+          "  2 delivery: the vacation holds differ (billing has {term}; "
+            + "delivery has {term}, on hold 2027-01-06 to 2027-01-12)",
+        ],
+        to_access: ["change,2,daily,2026-10-08,2027-01-21"],
+        to_delivery: ["change,1,daily,2026-10-08,2027-01-21,2027-01-04,2027-01-10"],
+      )
   })
 }

@@ -1,7 +1,7 @@
 // Timeouts and signals.
 import exec { Script }
-import server/scenarios { run_command, start_command, wait }
-import ../main { access, arguments, at_the_desk, expect_nothing_sent, set_command, set_up }
+import server/scenarios { start_command, wait }
+import ../main { access, arguments, at_the_desk, nothing_sent, run, set_command, set_newspaper }
 import ../model { Book, DrawnRow, Newspaper, Reader }
 
 with scenarios
@@ -9,10 +9,7 @@ with scenarios
 test "an export that outlasts the timeout prevents all corrections" {
   at_the_desk(() => {
     set_command("access", Script { steps: [:sleep(24h)], ignores_signals: true })
-    expect_nothing_sent(
-      run_command("{arguments} --timeout 1m"),
-      "the access export failed: it timed out",
-    )
+    expect run("{arguments} --timeout 1m") == nothing_sent("the access export failed: it timed out")
   })
 }
 
@@ -22,7 +19,7 @@ test "with no --timeout, an export that hangs is stopped after two hours, and th
     stuck = start_command(arguments)
     expect stuck.wait_for_exit(2h - 1s) is none and stuck.wait_for_exit(5s) == 3
     expect stuck.stderr().contains("the access export failed: it timed out")
-    expect run_command(arguments).exit_code == 0
+    expect run().exit_code == 0
   })
 }
 
@@ -33,9 +30,9 @@ test "whichever command hangs, the folder is free again once the timeout has pas
     script = Script { steps: [:sleep(1000h)], ignores_signals: each(false, true) }
     Exec.register_once("/bin/bash", script, [hung])
     stuck = start_command(arguments + option)
-    expect stuck.wait_for_exit(timeout - 1s) is none and run_command(arguments).exit_code == 2
+    expect stuck.wait_for_exit(timeout - 1s) is none and run().exit_code == 2
     expect stuck.wait_for_exit(5s) == if hung.starts_with("update") { 4 } else { 3 }
-    expect run_command(arguments).exit_code == 0
+    expect run().exit_code == 0
   })
 }
 
@@ -48,7 +45,7 @@ test "wherever an export hangs, the timeout names that export, and comes on time
   reader = Reader { billing: paid, access: paid, delivery: paid, again: none, extra: none }
   paper = Newspaper { readers: List.filled(10_000, reader), grace: 0 }
   at_the_desk(() => {
-    set_up(paper, 0)
+    set_newspaper(paper, 0)
     whole = model.with_count(paper.rows(hung))
     text = whole.lines()[..lines_before_hang].map(line => "{line}\n").join("")
     set_command(hung.name, Script {
@@ -57,8 +54,7 @@ test "wherever an export hangs, the timeout names that export, and comes on time
     })
 
     started = Clock.monotonic()
-    result = run_command("{arguments} --timeout 1m")
-    expect_nothing_sent(result, "the {hung} export failed: it timed out")
+    expect run("{arguments} --timeout 1m") == nothing_sent("the {hung} export failed: it timed out")
     expect 1m <= Clock.monotonic() - started <= 1m + 5s
   })
 }

@@ -1,23 +1,18 @@
 // The options that say whether to send.
 import time
-import server/scenarios { CommandResult, run_command }
-import ../main { at_the_desk, dry_run_arguments, sent_to, set_export, starts, stops }
+import server/scenarios
+import ../main { at_the_desk, dry_run_arguments, refused, run, set_export, starts, stops }
+import ../model { finished }
 
 with scenarios
 
 fn expect_refusal(command_line: Str, message: Str) {
-  at_the_desk(() => {
-    stderr = "who-gets-the-paper: {message}\n"
-    expect run_command(command_line) == CommandResult { exit_code: 2, stderr }
-    expect Exec.calls.is_empty()
-  })
+  at_the_desk(() => { expect run(command_line) == refused(message) })
 }
 
 test "a dry run lists the corrections and sends none" {
   at_the_desk(() => {
-    expect run_command(dry_run_arguments)
-      == CommandResult { stdout: "Corrections:\n{starts}{stops}" }
-    expect Exec.calls.size == 3
+    expect run(dry_run_arguments) == finished(report: ["Corrections:"] + starts + stops)
   })
 }
 
@@ -37,7 +32,13 @@ test "the daily run sends, with or without --send" {
   at_the_desk(() => {
     set_export("billing", "1,digital,1970-01-01,9999-12-31,,,active\nEND,1\n")
     for name in ["access", "delivery"] { set_export(name, "END,0\n") }
-    expect run_command(each("desk", "desk --send")).exit_code == 0
-    expect sent_to("update-access") == "start,1,digital,1970-01-01,9999-12-31\nEND,1\n"
+    expect run(each("desk", "desk --send"))
+      == finished(
+        report: [
+          "Corrections:",
+          "  1 access: start (billing has digital 1970-01-01 to 9999-12-31; access has nothing)",
+        ],
+        to_access: ["start,1,digital,1970-01-01,9999-12-31"],
+      )
   })
 }

@@ -1,9 +1,10 @@
 // Several runs at the same time.
 import exec { Script }
 import io
-import server/scenarios { CommandResult, run_command, start_command, wait }
+import server/scenarios { start_command, wait }
 import ../main {
-  Settings, arguments, at_the_desk, billing, dry_run_arguments, set_command, set_settings,
+  Settings, arguments, at_the_desk, billing, dry_run_arguments, refused, run, set_command,
+  set_settings,
 }
 
 with scenarios
@@ -19,9 +20,8 @@ test "while one run is sending, another is refused unless it's a dry run" {
     set_command("update-delivery", Script { steps: [:read_to_end, :sleep(10m)] })
     first = start_command(arguments)
     wait(1m)
-    expect run_command(arguments)
-      == CommandResult { exit_code: 2, stderr: "who-gets-the-paper: another run is using desk\n" }
-    expect run_command(dry_run_arguments).exit_code == 0
+    expect run() == refused("another run is using desk")
+    expect run(dry_run_arguments).exit_code == 0
     expect first.wait_for_exit(1h) == 0
     expect Exec.calls.count(words => words.has("update-access")) == 1
   })

@@ -1,9 +1,7 @@
 // Which cases about the desk's passes are listed.
-import server/scenarios { CommandResult, run_command }
-import ../main {
-  Settings, arguments, at_the_desk, january, run_for_effects, set_rows, set_settings, year,
-}
-import ../model { Effects }
+import server/scenarios
+import ../main { Settings, at_the_desk, january, run, set_rows, set_settings, year }
+import ../model { finished }
 
 with scenarios
 
@@ -13,7 +11,7 @@ const staff_case = "the desk has no plan called staff"
 // Returns the report's line for a year on an unlisted plan, with no billing row.
 fn unbilled(number: Int, service: Str, plan: Str) -> Text {
   "  {number} {service}: the desk has no plan called {plan} "
-    + "(billing has nothing; {service} has {plan} 2027-01-01 to 2027-12-31)\n"
+    + "(billing has nothing; {service} has {plan} 2027-01-01 to 2027-12-31)"
 }
 
 test "a pass in a service's own row is left out, but only if the desk names it" {
@@ -23,11 +21,12 @@ test "a pass in a service's own row is left out, but only if the desk names it" 
     set_rows("billing", [])
     set_rows("access", ["1,staff,{year}"])
     set_rows("delivery", ["1,staff,{year},,"])
-    stdout = "For a person:\n" + unbilled(1, "access", "staff") + unbilled(1, "delivery", "staff")
-    is_listed = passes is none | some([])
-    expect run_command(arguments)
-      == if is_listed { CommandResult { exit_code: 1, stdout } } else { CommandResult {} }
-    expect Exec.calls.size == 3
+    listed = finished(exit_code: 1, report: [
+      "For a person:",
+      unbilled(1, "access", "staff"),
+      unbilled(1, "delivery", "staff"),
+    ])
+    expect run() == if passes is none | some([]) { listed } else { finished() }
   })
 }
 
@@ -37,12 +36,11 @@ test "a pass in billing is left out too, and may be named twice" {
     set_rows("billing", ["1,library,{year},,,active", "2,digital,2027-01-01,2027-01-31,,,active"])
     set_rows("access", ["1,library,{year}"])
     set_rows("delivery", [])
-    expect run_for_effects() == Effects {
-      exit_code: 0,
-      report: "Corrections:\n  2 access: start (billing has {january}; access has nothing)\n",
-      to_access: "start,2,digital,2027-01-01,2027-02-14\nEND,1\n",
-      to_delivery: none,
-    }
+    expect run()
+      == finished(
+        report: ["Corrections:", "  2 access: start (billing has {january}; access has nothing)"],
+        to_access: ["start,2,digital,2027-01-01,2027-02-14"],
+      )
   })
 }
 
@@ -52,8 +50,11 @@ test "only a pass's exact name is left out" {
     set_rows("billing", [])
     set_rows("access", ["1,staff,{year}", "2,Staff,{year}", "3,comp,{year}"])
     set_rows("delivery", [])
-    stdout = "For a person:\n" + unbilled(2, "access", "Staff") + unbilled(3, "access", "comp")
-    expect run_command(arguments) == CommandResult { exit_code: 1, stdout }
+    expect run() == finished(exit_code: 1, report: [
+      "For a person:",
+      unbilled(2, "access", "Staff"),
+      unbilled(3, "access", "comp"),
+    ])
   })
 }
 
@@ -63,13 +64,14 @@ test "a pass that's left out isn't stopped, and doesn't count toward the limit" 
     set_rows("billing", ["1,digital,2026-01-01,2026-11-30,,,active"])
     set_rows("access", ["1,staff,{year}", "2,digital,{year}", "3,library,{year}"])
     set_rows("delivery", [])
-    expect run_for_effects() == Effects {
-      exit_code: 0,
-      report: "Corrections:\n"
-        + "  2 access: stop (billing has nothing; access has digital 2027-01-01 to 2027-12-31)\n",
-      to_access: "stop,2,digital,{year}\nEND,1\n",
-      to_delivery: none,
-    }
+    expect run()
+      == finished(
+        report: [
+          "Corrections:",
+          "  2 access: stop (billing has nothing; access has digital 2027-01-01 to 2027-12-31)",
+        ],
+        to_access: ["stop,2,digital,{year}"],
+      )
   })
 }
 
@@ -83,7 +85,7 @@ test "with renewals, a pass that's renewed or still to come is left out" {
     ])
     set_rows("access", ["1,library,{year}"])
     set_rows("delivery", ["1,library,{year},,"])
-    expect run_command(arguments) == CommandResult {} and Exec.calls.size == 3
+    expect run() == finished()
   })
 }
 
@@ -103,9 +105,7 @@ test "a paying reader's pass is listed only if they're locked out, or are about 
       "4,staff,{year}",
     ])
     set_rows("delivery", [])
-    result = run_command(arguments)
-    expect result.exit_code == 1 and Exec.calls.size == 3
-    expect result.stdout.lines() == [
+    expect run() == finished(exit_code: 1, report: [
       "For a person:",
       "  1 access: the desk has no plan called staff (billing has {january}; "
         + "access has staff 2027-02-01 to 2027-12-31)",
@@ -113,7 +113,7 @@ test "a paying reader's pass is listed only if they're locked out, or are about 
         + "then staff 2027-02-01 to 2027-12-31; access has nothing)",
       "  3 access: the desk has no plan called library (billing has {january}; "
         + "access has library 2026-01-08 to 2027-01-07)",
-    ]
+    ])
   })
 }
 
@@ -136,15 +136,13 @@ test "a pass to come doesn't hide a wrong plan, or a hold that delivery lacks" {
     ])
     daily = "daily 2027-01-01 to 2027-01-31"
     staff = "staff 2027-02-01 to 2027-12-31"
-    result = run_command(arguments)
-    expect result.exit_code == 1 and Exec.calls.size == 3
-    expect result.stdout.lines() == [
+    expect run() == finished(exit_code: 1, report: [
       "For a person:",
       "  1 delivery: {staff_case} (billing has {daily}, then {staff}; "
         + "delivery has sunday 2027-01-01 to 2027-01-31)",
       "  2 delivery: {staff_case} (billing has {daily}, on hold 2027-01-05 to 2027-01-20, "
         + "then {staff}; delivery has {daily})",
-    ]
+    ])
   })
 }
 
@@ -161,15 +159,13 @@ test "a pass to come doesn't hide a service that's running and isn't owed" {
     set_rows("delivery", ["1,daily,2025-01-01,9999-12-31,,", "2,daily,2027-01-01,2027-01-31,,"])
     staff = "staff 2028-01-01 to 2028-12-31"
     endless = "daily 2025-01-01 to 9999-12-31"
-    result = run_command(arguments)
-    expect result.exit_code == 1 and Exec.calls.size == 3
-    expect result.stdout.lines() == [
+    expect run() == finished(exit_code: 1, report: [
       "For a person:",
       "  1 access: {staff_case} (billing has {staff}; access has {endless})",
       "  1 delivery: {staff_case} (billing has {staff}; delivery has {endless})",
       "  2 delivery: {staff_case} (billing has {january}, then staff 2027-02-01 to 2027-12-31; "
         + "delivery has daily 2027-01-01 to 2027-01-31)",
-    ]
+    ])
   })
 }
 
@@ -189,15 +185,13 @@ test "delivery on a pass is listed if it lacks a day of billing's hold, today or
       "3,staff,{year},,",
     ])
     staff = "staff 2027-01-01 to 2027-12-31"
-    result = run_command(arguments)
-    expect result.exit_code == 1 and Exec.calls.size == 3
-    expect result.stdout.lines() == [
+    expect run() == finished(exit_code: 1, report: [
       "For a person:",
       "  1 delivery: {staff_case} (billing has {staff}, on hold 2027-01-05 to 2027-01-07; "
         + "delivery has {staff})",
       "  2 delivery: {staff_case} (billing has {staff}, on hold 2027-02-01 to 2027-02-10; "
         + "delivery has {staff}, on hold 2027-02-01 to 2027-02-09)",
-    ]
+    ])
   })
 }
 
@@ -224,6 +218,6 @@ test "a pass is left out if the service is right, isn't running, or is on a pass
       "2,sunday,{year},,",
       "4,staff,{year},,",
     ])
-    expect run_command(arguments) == CommandResult {} and Exec.calls.size == 3
+    expect run() == finished()
   })
 }

@@ -1,38 +1,41 @@
 // The desk's limit on removals.
-import server/scenarios { CommandResult, run_command }
+import server/scenarios
 import ../main {
-  Settings, arguments, at_the_desk, december, run_for_effects, sent_to, set_rows, set_settings,
-  set_up, starts, stops,
+  Settings, at_the_desk, december, run, set_newspaper, set_rows, set_settings, starts, stops,
 }
-import ../model { Newspaper }
+import ../model { Effects, Newspaper, finished }
 import ./newspapers { large_newspaper }
 
 with scenarios
 
 test "removals up to the limit are sent along with the other corrections" {
   at_the_desk(() => {
-    expect run_command(arguments) == CommandResult {
-      stdout: "Corrections:\n{starts}{stops}",
-      stderr: "who-gets-the-paper: sent 2 corrections to access\n"
+    expect run() == Effects {
+      exit_code: 0,
+      report: model.as_lines(["Corrections:"] + starts + stops),
+      messages: "who-gets-the-paper: sent 2 corrections to access\n"
         + "who-gets-the-paper: sent 2 corrections to delivery\n",
+      commands_started: 5,
+      to_access: "start,1,daily,2027-01-01,2027-02-14\nstop,2,daily,2026-01-01,2027-12-31\nEND,2\n",
+      to_delivery: "start,1,daily,2027-01-01,2027-02-14,,\n"
+        + "stop,2,daily,2026-01-01,2027-12-31,,\nEND,2\n",
     }
-
-    expect sent_to("update-access")
-      == "start,1,daily,2027-01-01,2027-02-14\nstop,2,daily,2026-01-01,2027-12-31\nEND,2\n"
-    expect sent_to("update-delivery")
-      == "start,1,daily,2027-01-01,2027-02-14,,\nstop,2,daily,2026-01-01,2027-12-31,,\nEND,2\n"
   })
 }
 
 test "if both systems' removals together exceed the limit, only the other corrections are sent" {
   at_the_desk(() => {
     set_settings(Settings { removal_limit: 1 })
-    result = run_command(arguments)
-    expect result.exit_code == 1
-    expect result.stdout
-      == "Corrections:\n{starts}Removals held for a person (2 found, limit 1):\n{stops}"
-    expect sent_to("update-access") == "start,1,daily,2027-01-01,2027-02-14\nEND,1\n"
-    expect sent_to("update-delivery") == "start,1,daily,2027-01-01,2027-02-14,,\nEND,1\n"
+    expect run()
+      == finished(
+        exit_code: 1,
+        report: ["Corrections:"]
+          + starts
+          + ["Removals held for a person (2 found, limit 1):"]
+          + stops,
+        to_access: ["start,1,daily,2027-01-01,2027-02-14"],
+        to_delivery: ["start,1,daily,2027-01-01,2027-02-14,,"],
+      )
   })
 }
 
@@ -42,16 +45,18 @@ test "a start keeps the months of a later row, and isn't held back by a limit of
     set_rows("billing", ["1,digital,2027-01-01,2027-01-31,,,active"])
     set_rows("access", ["1,digital,2027-02-01,2027-12-31", "2,digital,2026-01-01,2027-12-31"])
     set_rows("delivery", [])
-    result = run_command(arguments)
-    expect result.exit_code == 1
-    expect result.stdout.lines() == [
-      "Corrections:",
-      "  1 access: start (billing has digital 2027-01-01 to 2027-01-31; "
-        + "access has digital 2027-02-01 to 2027-12-31)",
-      "Removals held for a person (1 found, limit 0):",
-      "  2 access: stop (billing has nothing; access has digital 2026-01-01 to 2027-12-31)",
-    ]
-    expect sent_to("update-access") == "start,1,digital,2027-01-01,2027-12-31\nEND,1\n"
+    expect run()
+      == finished(
+        exit_code: 1,
+        report: [
+          "Corrections:",
+          "  1 access: start (billing has digital 2027-01-01 to 2027-01-31; "
+            + "access has digital 2027-02-01 to 2027-12-31)",
+          "Removals held for a person (1 found, limit 0):",
+          "  2 access: stop (billing has nothing; access has digital 2026-01-01 to 2027-12-31)",
+        ],
+        to_access: ["start,1,digital,2027-01-01,2027-12-31"],
+      )
   })
 }
 
@@ -71,18 +76,20 @@ test "a reader whose last term has run out is stopped, and counts toward the lim
       "2,digital,2026-12-01,2027-01-14",
     ])
     set_rows("delivery", [])
-    result = run_command(arguments)
-    expect result.exit_code == 1
-    expect result.stdout.lines() == [
-      "Corrections:",
-      "  3 access: start (billing has {december}; access has nothing)",
-      "Removals held for a person (2 found, limit 1):",
-      "  1 access: stop (billing has digital 2026-11-01 to 2026-11-30; "
-        + "access has digital 2026-10-01 to 2027-12-31)",
-      "  2 access: stop (billing has digital 2027-01-01 to 2027-01-05, canceled; "
-        + "access has digital 2026-12-01 to 2027-01-14)",
-    ]
-    expect sent_to("update-access") == model.with_count(["start,3,digital,2026-12-01,2027-01-14"])
+    expect run()
+      == finished(
+        exit_code: 1,
+        report: [
+          "Corrections:",
+          "  3 access: start (billing has {december}; access has nothing)",
+          "Removals held for a person (2 found, limit 1):",
+          "  1 access: stop (billing has digital 2026-11-01 to 2026-11-30; "
+            + "access has digital 2026-10-01 to 2027-12-31)",
+          "  2 access: stop (billing has digital 2027-01-01 to 2027-01-05, canceled; "
+            + "access has digital 2026-12-01 to 2027-01-14)",
+        ],
+        to_access: ["start,3,digital,2026-12-01,2027-01-14"],
+      )
   })
 }
 
@@ -92,11 +99,13 @@ test "whatever fails, no removal is sent while they exceed the limit" {
   limit = paper.removals() - 1
   whole = paper.effects(limit)
   at_the_desk(() => {
-    set_up(paper, limit)
-    seen = simulate(run_for_effects)
+    set_newspaper(paper, limit)
+    seen = simulate(() => run())
     expect (whole.to_access else "").starts_with(seen.to_access else "")
     expect (whole.to_delivery else "").starts_with(seen.to_delivery else "")
-    if seen.exit_code <= 1 { expect seen == whole }
+
+    // A fault on standard error loses a message, and nothing else.
+    if seen.exit_code <= 1 { expect seen == Effects { ..whole, messages: seen.messages } }
     if seen.exit_code is 2 | 3 { expect seen.to_access is none and seen.to_delivery is none }
   })
 }

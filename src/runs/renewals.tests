@@ -1,10 +1,10 @@
 // Readers with many terms, at a desk that allows renewals.
-import server/scenarios { CommandResult, run_command }
+import server/scenarios
 import ../main {
-  Settings, arguments, at_the_desk, december, dry_run_arguments, february, january, sent_to,
-  set_rows, set_settings,
+  Settings, at_the_desk, december, dry_run_arguments, february, january, run, set_rows,
+  set_settings,
 }
-import ../model
+import ../model { finished }
 
 with scenarios
 
@@ -17,17 +17,20 @@ test "an early renewal is followed if the desk allows renewals, and is a conflic
     ])
     set_rows("access", ["1,digital,2027-01-01,2027-01-31"])
     set_rows("delivery", [])
-    result = run_command(arguments)
     if renewals == true {
-      expect result.exit_code == 0
-      expect result.stdout.lines() == [
-        "Corrections:",
-        "  1 access: change (billing has {january}, then {february}; access has {january})",
-      ]
-      expect sent_to("update-access") == "change,1,digital,2027-01-01,2027-03-14\nEND,1\n"
+      expect run()
+        == finished(
+          report: [
+            "Corrections:",
+            "  1 access: change (billing has {january}, then {february}; access has {january})",
+          ],
+          to_access: ["change,1,digital,2027-01-01,2027-03-14"],
+        )
     } else {
-      stdout = "For a person:\n  1 billing: conflicting duplicates ({january}; {february})\n"
-      expect result == CommandResult { exit_code: 1, stdout }
+      expect run() == finished(exit_code: 1, report: [
+        "For a person:",
+        "  1 billing: conflicting duplicates ({january}; {february})",
+      ])
     }
   })
 }
@@ -45,13 +48,14 @@ test "terms may come in any order, and identical rows count as one" {
     ])
     set_rows("access", ["3,digital,2027-01-01,2027-02-28"])
     set_rows("delivery", [])
-    result = run_command(arguments)
-    expect result.exit_code == 0
-    expect result.stdout.lines() == [
-      "Corrections:",
-      "  2 access: start (billing has {january}, then {february}, canceled; access has nothing)",
-    ]
-    expect sent_to("update-access") == "start,2,digital,2027-01-01,2027-02-28\nEND,1\n"
+    expect run()
+      == finished(
+        report: [
+          "Corrections:",
+          "  2 access: start (billing has {january}, then {february}, canceled; access has nothing)",
+        ],
+        to_access: ["start,2,digital,2027-01-01,2027-02-28"],
+      )
   })
 }
 
@@ -70,14 +74,12 @@ test "with renewals, billing rows conflict if they share a day, and access rows 
     ])
     set_rows("access", ["3,digital,2027-01-01,2027-01-31", "3,digital,2027-02-01,2027-02-28"])
     set_rows("delivery", [])
-    result = run_command(arguments)
-    expect result.exit_code == 1 and Exec.calls.size == 3
-    expect result.stdout.lines() == [
+    expect run() == finished(exit_code: 1, report: [
       "For a person:",
       "  1 billing: conflicting duplicates ({december}; digital 2026-10-31 to 2026-12-01)",
       "  2 billing: conflicting duplicates ({january}; {january}, canceled)",
       "  3 access: conflicting duplicates ({january}; {february})",
-    ]
+    ])
   })
 }
 
@@ -94,22 +96,23 @@ test "a start runs across a gap between terms only if grace fills it" {
     ])
     set_rows("access", [])
     set_rows("delivery", [])
-    result = run_command(arguments)
-    expect result.exit_code == 0
-    expect result.stdout.lines() == [
-      "Corrections:",
-      "  1 access: start (billing has {december}, then digital 2027-01-15 to 2027-02-14; "
-        + "access has nothing)",
-      "  2 access: start (billing has {december}, then digital 2027-01-16 to 2027-02-15; "
-        + "access has nothing)",
-      "  3 access: start (billing has digital 2026-12-11 to 2027-01-10, canceled, "
-        + "then digital 2027-01-12 to 2027-02-11; access has nothing)",
-    ]
-    expect sent_to("update-access") == model.with_count([
-      "start,1,digital,2026-12-01,2027-02-28",
-      "start,2,digital,2026-12-01,2027-01-14",
-      "start,3,digital,2026-12-11,2027-01-10",
-    ])
+    expect run()
+      == finished(
+        report: [
+          "Corrections:",
+          "  1 access: start (billing has {december}, then digital 2027-01-15 to 2027-02-14; "
+            + "access has nothing)",
+          "  2 access: start (billing has {december}, then digital 2027-01-16 to 2027-02-15; "
+            + "access has nothing)",
+          "  3 access: start (billing has digital 2026-12-11 to 2027-01-10, canceled, "
+            + "then digital 2027-01-12 to 2027-02-11; access has nothing)",
+        ],
+        to_access: [
+          "start,1,digital,2026-12-01,2027-02-28",
+          "start,2,digital,2026-12-01,2027-01-14",
+          "start,3,digital,2026-12-11,2027-01-10",
+        ],
+      )
   })
 }
 
@@ -137,25 +140,26 @@ test "each service follows its own stretch through a change of plan" {
       "3,daily,2026-12-08,2027-01-07,,",
       "4,daily,2026-12-07,2027-02-20,,",
     ])
-    result = run_command(arguments)
-    expect result.exit_code == 0
-    expect result.stdout.lines() == [
-      "Corrections:",
-      "  1 delivery: start (billing has daily 2027-01-01 to 2027-01-31, "
-        + "then digital 2027-02-05 to 2027-03-04; delivery has nothing)",
-      "  2 delivery: stop (billing has digital 2027-01-07 to 2027-02-06; "
-        + "delivery has daily 2026-12-07 to 2027-01-20)",
-      "  3 delivery: change (billing has daily 2026-12-08 to 2027-01-07, "
-        + "then sunday 2027-01-08 to 2027-02-07; delivery has daily 2026-12-08 to 2027-01-07)",
-      "  4 delivery: change (billing has sunday 2027-01-07 to 2027-02-06; "
-        + "delivery has daily 2026-12-07 to 2027-02-20)",
-    ]
-    expect sent_to("update-delivery") == model.with_count([
-      "start,1,daily,2027-01-01,2027-02-04,,",
-      "stop,2,daily,2026-12-07,2027-01-20,,",
-      "change,3,daily,2026-12-08,2027-02-21,,",
-      "change,4,sunday,2026-12-07,2027-02-20,,",
-    ])
+    expect run()
+      == finished(
+        report: [
+          "Corrections:",
+          "  1 delivery: start (billing has daily 2027-01-01 to 2027-01-31, "
+            + "then digital 2027-02-05 to 2027-03-04; delivery has nothing)",
+          "  2 delivery: stop (billing has digital 2027-01-07 to 2027-02-06; "
+            + "delivery has daily 2026-12-07 to 2027-01-20)",
+          "  3 delivery: change (billing has daily 2026-12-08 to 2027-01-07, "
+            + "then sunday 2027-01-08 to 2027-02-07; delivery has daily 2026-12-08 to 2027-01-07)",
+          "  4 delivery: change (billing has sunday 2027-01-07 to 2027-02-06; "
+            + "delivery has daily 2026-12-07 to 2027-02-20)",
+        ],
+        to_delivery: [
+          "start,1,daily,2027-01-01,2027-02-04,,",
+          "stop,2,daily,2026-12-07,2027-01-20,,",
+          "change,3,daily,2026-12-08,2027-02-21,,",
+          "change,4,sunday,2026-12-07,2027-02-20,,",
+        ],
+      )
   })
 }
 
@@ -183,35 +187,38 @@ test "delivery gets the holds of all terms as one, or else goes to a person" {
       "2,daily,2026-12-01,2027-01-31,,",
       "3,daily,2027-01-01,2027-01-31,,",
     ])
-    result = run_command(arguments)
-    expect result.exit_code == 1
-    expect result.stdout.lines() == [
-      "Corrections:",
-      "  1 delivery: change "
-        + "(billing has daily 2027-01-01 to 2027-01-31, on hold 2027-01-25 to 2027-01-31, "
-        + "then daily 2027-02-01 to 2027-02-28, on hold 2027-02-01 to 2027-02-05; "
-        + "delivery has daily 2027-01-01 to 2027-01-31)",
-      "  2 delivery: change "
-        + "(billing has daily 2026-12-01 to 2026-12-31, on hold 2026-12-28 to 2027-01-10, "
-        + "then daily 2027-01-01 to 2027-01-31; delivery has daily 2026-12-01 to 2027-01-31)",
-      "  3 access: change "
-        + "(billing has daily 2027-01-01 to 2027-01-31, on hold 2027-01-25 to 2027-01-31, "
-        + "then daily 2027-02-01 to 2027-02-28, on hold 2027-02-02 to 2027-02-05; "
-        + "access has daily 2027-01-01 to 2027-01-31)",
-      "  4 delivery: start "
-        + "(billing has daily 2027-01-01 to 2027-01-31, on hold 2027-01-20 to 2027-01-22; "
-        + "delivery has nothing)",
-      "For a person:",
-      "  3 delivery: the vacation holds differ "
-        + "(billing has daily 2027-01-01 to 2027-01-31, on hold 2027-01-25 to 2027-01-31, "
-        + "then daily 2027-02-01 to 2027-02-28, on hold 2027-02-02 to 2027-02-05; "
-        + "delivery has daily 2027-01-01 to 2027-01-31)",
-    ]
-    expect sent_to("update-delivery") == model.with_count([
-      "change,1,daily,2027-01-01,2027-03-14,2027-01-25,2027-02-05",
-      "change,2,daily,2026-12-01,2027-02-14,2026-12-28,2027-01-10",
-      "start,4,daily,2027-01-01,2027-02-14,2027-01-20,2027-01-22",
-    ])
+    expect run()
+      == finished(
+        exit_code: 1,
+        report: [
+          "Corrections:",
+          "  1 delivery: change "
+            + "(billing has daily 2027-01-01 to 2027-01-31, on hold 2027-01-25 to 2027-01-31, "
+            + "then daily 2027-02-01 to 2027-02-28, on hold 2027-02-01 to 2027-02-05; "
+            + "delivery has daily 2027-01-01 to 2027-01-31)",
+          "  2 delivery: change "
+            + "(billing has daily 2026-12-01 to 2026-12-31, on hold 2026-12-28 to 2027-01-10, "
+            + "then daily 2027-01-01 to 2027-01-31; delivery has daily 2026-12-01 to 2027-01-31)",
+          "  3 access: change "
+            + "(billing has daily 2027-01-01 to 2027-01-31, on hold 2027-01-25 to 2027-01-31, "
+            + "then daily 2027-02-01 to 2027-02-28, on hold 2027-02-02 to 2027-02-05; "
+            + "access has daily 2027-01-01 to 2027-01-31)",
+          "  4 delivery: start "
+            + "(billing has daily 2027-01-01 to 2027-01-31, on hold 2027-01-20 to 2027-01-22; "
+            + "delivery has nothing)",
+          "For a person:",
+          "  3 delivery: the vacation holds differ "
+            + "(billing has daily 2027-01-01 to 2027-01-31, on hold 2027-01-25 to 2027-01-31, "
+            + "then daily 2027-02-01 to 2027-02-28, on hold 2027-02-02 to 2027-02-05; "
+            + "delivery has daily 2027-01-01 to 2027-01-31)",
+        ],
+        to_access: ["change,3,daily,2027-01-01,2027-03-14"],
+        to_delivery: [
+          "change,1,daily,2027-01-01,2027-03-14,2027-01-25,2027-02-05",
+          "change,2,daily,2026-12-01,2027-02-14,2026-12-28,2027-01-10",
+          "start,4,daily,2027-01-01,2027-02-14,2027-01-20,2027-01-22",
+        ],
+      )
   })
 }
 
@@ -234,9 +241,7 @@ test "a term to come sends an early service, or its own unlisted plan, to a pers
       "2,digital,2026-11-01,2027-02-28",
     ])
     set_rows("delivery", ["1,daily,2027-01-05,2027-02-28,,"])
-    result = run_command(dry_run_arguments)
-    expect result.exit_code == 1
-    expect result.stdout.lines() == [
+    expect run(dry_run_arguments) == finished(exit_code: 1, report: [
       "Corrections:",
       "  4 access: start (billing has {january}; access has nothing)",
       "For a person:",
@@ -250,6 +255,6 @@ test "a term to come sends an early service, or its own unlisted plan, to a pers
       "  3 delivery: the desk has no plan called student (billing has {january}, "
         + "then student 2027-02-01 to 2027-02-28, then gift 2027-03-01 to 2027-03-31; "
         + "delivery has nothing)",
-    ]
+    ])
   })
 }

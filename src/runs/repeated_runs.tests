@@ -1,8 +1,6 @@
 // Runs that follow one another, with their corrections applied in between.
-import server/scenarios { run_command }
-import ../main {
-  Settings, arguments, at_the_desk, sent_to, set_export, set_rows, set_settings, set_up,
-}
+import server/scenarios
+import ../main { Settings, at_the_desk, run, set_export, set_newspaper, set_rows, set_settings }
 import ../model { Book, Newspaper }
 import ./newspapers { large_newspaper, renewing_newspaper }
 
@@ -17,10 +15,10 @@ fn expect_access_through_the_21st(edit rows: List<Text>, failed_day: Int) {
 
     set_rows("access", rows)
     set_export("delivery", if day == failed_day { "" } else { "END,0\n" })
-    after_exports = Exec.calls.size + 3
-    result = run_command("desk --date {date} --send")
-    expect result.exit_code == if day == failed_day { 3 } else { 0 }
-    for update in after_exports..Exec.calls.size { model.apply(edit rows, Exec.stdin_of(update)) }
+    seen = run("desk --date {date} --send")
+    expect seen.exit_code == if day == failed_day { 3 } else { 0 }
+    expect seen.to_delivery is none
+    model.apply(edit rows, seen.to_access else "")
   }
 
   expect Exec.calls.count(words => words.has("update-access")) == 1
@@ -28,18 +26,18 @@ fn expect_access_through_the_21st(edit rows: List<Text>, failed_day: Int) {
 
 fn expect_one_run_to_be_enough(paper: Newspaper) {
   at_the_desk(() => {
-    set_up(paper, each(0, paper.removals()))
-    expect run_command(arguments).exit_code <= 1
-    for service in [Book.access, :delivery] {
+    set_newspaper(paper, each(0, paper.removals()))
+    first = run()
+    expect first.exit_code <= 1
+    for (service, input) in [(Book.access, first.to_access), (Book.delivery, first.to_delivery)] {
       var rows = paper.rows(service)
-      model.apply(edit rows, sent_to("update-{service}") else "")
+      model.apply(edit rows, input else "")
       set_export(service.name, model.with_count(rows))
     }
 
-    started = Exec.calls.size
-    again = run_command(arguments)
-    expect again.exit_code <= 1 and not again.stdout.contains("Corrections:")
-    expect Exec.calls.size == started + 3
+    again = run()
+    expect again.exit_code <= 1 and not again.report.contains("Corrections:")
+    expect again.commands_started == 3
   })
 }
 

@@ -1,13 +1,20 @@
 // Settings that are refused, and settings that begin with a byte-order mark.
-import server/scenarios { CommandResult, run_command, write_file }
+import server/scenarios { write_file }
 import ../main {
-  Settings, arguments, at_the_desk, dry_run_arguments, february, january, sent_to, set_export,
+  Settings, arguments, at_the_desk, dry_run_arguments, february, january, refused, run, set_export,
   set_rows, set_settings, year,
 }
+import ../model { Effects, finished }
 
 with scenarios
 
 const mark = "\u{feff}"
+
+// The rest of the message is in the words of the library that reads the settings.
+fn expect_refusal_to_name(name: Str, seen: Effects) {
+  expect seen == Effects { exit_code: 2, messages: seen.messages, commands_started: 0 }
+  expect seen.messages.contains(name)
+}
 
 test "bad settings start no command" {
   at_the_desk(() => {
@@ -19,7 +26,7 @@ test "bad settings start no command" {
       [("renewals", `"yes"`)],
     )
     set_settings(Settings { raw })
-    expect run_command(arguments).exit_code == 2 and Exec.calls.is_empty()
+    expect_refusal_to_name("desk.json", run())
   })
 }
 
@@ -28,9 +35,7 @@ test "passes that aren't a list of names, or that name a plan, start no command"
     passes: Text =
       each(`["staff", "digital"]`, `"staff"`, "null", `{}`, `["staff", 1]`, "[null]", `[""]`)
     set_settings(Settings { raw: [("passes", passes)] })
-    result = run_command(each(arguments, dry_run_arguments))
-    expect result.exit_code == 2 and result.stdout == "" and Exec.calls.is_empty()
-    expect result.stderr.contains("passes")
+    expect_refusal_to_name("passes", run(each(arguments, dry_run_arguments)))
   })
 }
 
@@ -40,12 +45,11 @@ test "settings that begin with a byte-order mark let a locked-out reader in" {
     set_rows("billing", ["1,digital,2027-01-01,2027-01-31,,,active"])
     set_rows("access", [])
     set_rows("delivery", [])
-    expect run_command(arguments) == CommandResult {
-      stdout: "Corrections:\n  1 access: start (billing has {january}; access has nothing)\n",
-      stderr: "who-gets-the-paper: sent 1 correction to access\n",
-    }
-
-    expect sent_to("update-access") == "start,1,digital,2027-01-01,2027-02-14\nEND,1\n"
+    expect run()
+      == finished(
+        report: ["Corrections:", "  1 access: start (billing has {january}; access has nothing)"],
+        to_access: ["start,1,digital,2027-01-01,2027-02-14"],
+      )
   })
 }
 
@@ -58,14 +62,13 @@ test "settings with a mark and CR LF keep their renewals and passes in a dry run
     ])
     set_rows("access", ["1,digital,2027-01-01,2027-01-31", "2,staff,{year}", "3,comp,{year}"])
     set_rows("delivery", [])
-    expect run_command(dry_run_arguments) == CommandResult {
-      exit_code: 1,
-      stdout: "Corrections:\n"
-        + "  1 access: change (billing has {january}, then {february}; access has {january})\n"
-        + "For a person:\n"
-        + "  3 access: the desk has no plan called comp "
-        + "(billing has nothing; access has comp 2027-01-01 to 2027-12-31)\n",
-    }
+    expect run(dry_run_arguments) == finished(exit_code: 1, report: [
+      "Corrections:",
+      "  1 access: change (billing has {january}, then {february}; access has {january})",
+      "For a person:",
+      "  3 access: the desk has no plan called comp "
+        + "(billing has nothing; access has comp 2027-01-01 to 2027-12-31)",
+    ])
   })
 }
 
@@ -78,16 +81,17 @@ test "the removal limit holds when the settings and all three exports begin with
       "{mark}1,daily,2027-01-01,2027-01-31\n2,digital,2026-01-01,2027-12-31\nEND,2\n",
     )
     set_export("delivery", "{mark}END,0\n")
-    result = run_command(arguments)
-    expect result.exit_code == 1
-    expect result.stdout.lines() == [
-      "Corrections:",
-      "  1 delivery: start (billing has daily 2027-01-01 to 2027-01-31; delivery has nothing)",
-      "Removals held for a person (1 found, limit 0):",
-      "  2 access: stop (billing has nothing; access has digital 2026-01-01 to 2027-12-31)",
-    ]
-    expect sent_to("update-access") is none
-    expect sent_to("update-delivery") == "start,1,daily,2027-01-01,2027-02-14,,\nEND,1\n"
+    expect run()
+      == finished(
+        exit_code: 1,
+        report: [
+          "Corrections:",
+          "  1 delivery: start (billing has daily 2027-01-01 to 2027-01-31; delivery has nothing)",
+          "Removals held for a person (1 found, limit 0):",
+          "  2 access: stop (billing has nothing; access has digital 2026-01-01 to 2027-12-31)",
+        ],
+        to_delivery: ["start,1,daily,2027-01-01,2027-02-14,,"],
+      )
   })
 }
 
@@ -102,8 +106,6 @@ test "bad settings get the same message with or without a mark, and two marks ar
   )
   at_the_desk(() => {
     write_file("desk/desk.json", settings)
-    stderr = "who-gets-the-paper: \"desk/desk.json\"{problem}\n"
-    expect run_command(arguments) == CommandResult { exit_code: 2, stderr }
-    expect Exec.calls.is_empty()
+    expect run() == refused("\"desk/desk.json\"{problem}")
   })
 }
