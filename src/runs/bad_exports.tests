@@ -2,7 +2,8 @@
 import exec { Script }
 import server/scenarios
 import ../main {
-  access, at_the_desk, delivery, nothing_sent, run, set_command, set_export, set_newspaper,
+  access, arguments, at_the_desk, delivery, nothing_sent, run, set_command, set_export,
+  set_newspaper, set_rows,
 }
 import ../model { Book, DrawnRow, Effects, Newspaper, Reader }
 import ./newspapers { large_newspaper }
@@ -76,6 +77,27 @@ test "an export that goes out of order after the others have ended prevents all 
   at_the_desk(() => {
     set_export("access", "9,daily,2026-01-01,2027-12-31\n1,daily,2026-01-01,2027-12-31\nEND,2\n")
     expect run() == nothing_sent("the access export, line 2: subscriber 1 comes after 9")
+  })
+}
+
+test "a locked-out reader isn't started if an export is unclosed, sorted as text or too slow" {
+  row = "digital,2027-01-01,2027-01-31"
+  (name, text, delay, reason) = each(
+    (
+      "delivery",
+      "1,daily,2027-01-01,2027-01-31,,\n",
+      0s,
+      ", line 1: it ends without its closing count",
+    ),
+    ("access", "10,{row}\n9,{row}\nEND,2\n", 0s, ", line 2: subscriber 9 comes after 10"),
+    ("access", "END,0\n", 8s, " failed: it timed out"),
+  )
+  at_the_desk(() => {
+    set_rows("billing", ["1,daily,2027-01-01,2027-01-31,,,active"])
+    set_rows("access", [])
+    set_rows("delivery", [])
+    set_command(name, Script { steps: [:sleep(delay), :stdout(text)] })
+    expect run("{arguments} --timeout 2s") == nothing_sent("the {name} export{reason}")
   })
 }
 

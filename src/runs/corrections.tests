@@ -1,6 +1,8 @@
 // What a reader with one term is sent.
 import server/scenarios
-import ../main { at_the_desk, dry_run_arguments, january, run, set_rows }
+import ../main {
+  Settings, at_the_desk, dry_run_arguments, january, run, set_export, set_rows, set_settings,
+}
 import ../model { finished }
 
 with scenarios
@@ -109,6 +111,51 @@ test "delivery's grace comes with billing's hold, and a hold that differs still 
         ],
         to_access: ["change,2,daily,2026-10-08,2027-01-21"],
         to_delivery: ["change,1,daily,2026-10-08,2027-01-21,2027-01-04,2027-01-10"],
+      )
+  })
+}
+
+test "delivery is started the day after a hold or the day before, but not on its last day" {
+  at_the_desk(() => {
+    set_rows("billing", [
+      "1,daily,2027-01-01,2027-01-31,2027-01-02,2027-01-07,active",
+      "2,daily,2027-01-01,2027-01-31,2027-01-02,2027-01-06,active",
+      "3,daily,2027-01-01,2027-01-31,2027-01-08,2027-01-12,active",
+    ])
+    set_rows("access", ["2,daily,2027-01-01,2027-01-31", "3,daily,2027-01-01,2027-01-31"])
+    set_rows("delivery", [])
+    held = "billing has daily 2027-01-01 to 2027-01-31, on hold"
+    expect run()
+      == finished(
+        report: [
+          "Corrections:",
+          "  1 access: start ({held} 2027-01-02 to 2027-01-07; access has nothing)",
+          "  2 delivery: start ({held} 2027-01-02 to 2027-01-06; delivery has nothing)",
+          "  3 delivery: start ({held} 2027-01-08 to 2027-01-12; delivery has nothing)",
+        ],
+        to_access: ["start,1,daily,2027-01-01,2027-02-14"],
+        to_delivery: [
+          "start,2,daily,2027-01-01,2027-02-14,,",
+          "start,3,daily,2027-01-01,2027-02-14,2027-01-08,2027-01-12",
+        ],
+      )
+  })
+}
+
+test "a change drops a number's leading zeros, quotes its plan, and ends with the calendar" {
+  at_the_desk(() => {
+    set_settings(Settings { raw: [("plans", `{"digital": ["access"], "life, web": ["access"]}`)] })
+    set_export("billing", "007,\"life, web\",2027-01-01,9999-12-25,,,active\r\n\r\nEND,1\r\n")
+    set_rows("access", ["7,digital,2027-01-01,2027-01-31"])
+    set_rows("delivery", [])
+    expect run()
+      == finished(
+        report: [
+          "Corrections:",
+          "  7 access: change (billing has life, web 2027-01-01 to 9999-12-25; "
+            + "access has {january})",
+        ],
+        to_access: [`change,7,"life, web",2027-01-01,9999-12-31`],
       )
   })
 }

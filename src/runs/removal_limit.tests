@@ -93,6 +93,41 @@ test "a reader whose last term has run out is stopped, and counts toward the lim
   })
 }
 
+test "held removals are listed after the corrections and the other cases for a person" {
+  at_the_desk(() => {
+    set_settings(Settings { removal_limit: 1 })
+    set_rows("billing", [
+      "1,daily,2026-11-24,2026-12-23,,,active",
+      "2,sunday,2027-01-01,2027-01-31,,,active",
+      "3,daily,2027-01-01,2027-01-31,,,active",
+    ])
+    set_rows("access", ["1,daily,2026-11-24,2027-12-31", "2,sunday,2027-01-01,2027-01-31"])
+    set_rows("delivery", [
+      "1,daily,2026-11-24,2027-12-31,,",
+      "2,daily,2027-01-01,2027-01-31,,",
+      "3,daily,2027-01-01,2027-01-31,,",
+      "3,sunday,2027-01-01,2027-01-31,,",
+    ])
+    daily = "daily 2027-01-01 to 2027-01-31"
+    sunday = "sunday 2027-01-01 to 2027-01-31"
+    lapsed = "billing has daily 2026-11-24 to 2026-12-23"
+    expect run()
+      == finished(
+        exit_code: 1,
+        report: [
+          "Corrections:",
+          "  2 delivery: change (billing has {sunday}; delivery has {daily})",
+          "For a person:",
+          "  3 delivery: conflicting duplicates ({daily}; {sunday})",
+          "Removals held for a person (2 found, limit 1):",
+          "  1 access: stop ({lapsed}; access has daily 2026-11-24 to 2027-12-31)",
+          "  1 delivery: stop ({lapsed}; delivery has daily 2026-11-24 to 2027-12-31)",
+        ],
+        to_delivery: ["change,2,sunday,2027-01-01,2027-02-14,,"],
+      )
+  })
+}
+
 test "whatever fails, no removal is sent while they exceed the limit" {
   // This is enough to reach the spool's file, so that the disk can fail too.
   paper = Newspaper { readers: large_newspaper().readers[..200], grace: 2 }
