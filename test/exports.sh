@@ -59,11 +59,11 @@ expect_ended desk/pid
 new_desk
 set_command 'cat access.csv' access \
   'echo $$ > pid; until [ -e handed ]; do sleep 0.05; done; cat access.csv'
-timeout 20 "$PROGRAM" desk --date 2027-01-07 --send --timeout 5s > out 2> err &
-program=$!
+start_run --timeout 5s > out 2> err
 eventually test -s desk/pid
 exec 8> "/proc/$(cat desk/pid)/fd/1"
 touch desk/handed
+within_seconds 15 test ! -e "/proc/$program"
 expect_program_to_exit 3
 exec 8>&-
 expect_nothing_sent
@@ -74,6 +74,6 @@ expect_text err 'the access export failed: it timed out'
 new_desk
 last_day=$(TZ=AAA+12 date -d '+10 min' +%F)
 set_command 'cat access.csv' access "echo 1,daily,2000-01-01,$last_day; echo END,1"
-stops_in() { TZ=$1 "$PROGRAM" desk --dry-run | grep -c '^  1 access: stop'; }
+stops_in() { (export TZ="$1"; start_program --dry-run; wait) | grep -c '^  1 access: stop'; }
 [ "$(stops_in AAA+12)" = 1 ] || fail "access that's running today wasn't stopped"
 [ "$(stops_in BBB-14)" = 0 ] || fail "access that ran out yesterday was stopped"

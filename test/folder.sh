@@ -68,8 +68,7 @@ do
     case $moment in
       before_access)
         stall
-        "$PROGRAM" desk --date 2027-01-07 --send > stalled 2> err 8>&- &
-        program=$!
+        start_run > stalled 2> err
         eventually trial_has_run 3
         sh -c "$swap"
         drain_to out
@@ -102,7 +101,9 @@ signing_desk trial
 ln -s trial desk
 timeout 120 sh -c 'until [ -e done ]; do ln -sfn live desk; ln -sfn trial desk; done' &
 for _ in $(seq 200); do
-  "$PROGRAM" desk --date 2027-01-07 --send > out 2> err || [ $? -le 4 ] || fail "$(cat err)"
+  start_run > out 2> err
+  wait_for_program
+  [ "$code" -le 4 ] || fail "$(cat err)"
 done
 touch done
 wait

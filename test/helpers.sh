@@ -1,5 +1,6 @@
 # Shared by the scripts in this folder, each of which starts in an empty folder.
 example=$(dirname "$0")/../example
+example_day=2027-01-07
 
 fail() { echo "$*"; exit 1; }
 
@@ -23,16 +24,36 @@ set_line() {
   printf '%s"%s"%s\n' "${settings%%\"$1\"*}" "$in_json" "${settings#*\"$1\"}" > desk/desk.json
 }
 
-# Runs the program with these options, keeps what it prints in out and err, and checks its exit code.
-expect_exit() {
+# Starts the program in the background, with these options, and keeps its id in $program and
+# program.pid. It doesn't get descriptor 8, where a script may be holding a pipe open.
+start_program() {
+  "$PROGRAM" desk "$@" 8>&- &
+  program=$!
+  echo "$program" > program.pid
+}
+
+start_run() { start_program --date "$example_day" --send "$@"; }
+start_dry_run() { start_program --date "$example_day" --dry-run "$@"; }
+
+# Waits for $program, and keeps its exit code in $code.
+wait_for_program() {
+  code=0
+  wait "$program" || code=$?
+}
+
+expect_program_to_exit() {
+  wait_for_program
+  [ "$code" = "$1" ] || fail "expected exit code $1, got $code: $(cat err)"
+}
+
+# Makes a whole run, and keeps what it prints in out and err: expect_exit CODE OPTIONS
+# It's a subshell, so that $program still names any run that was already going.
+expect_exit() (
   expected_code=$1
   shift
-  code=0
-  "$PROGRAM" desk --date 2027-01-07 --send "$@" > out 2> err &
-  echo $! > program.pid
-  wait $! || code=$?
-  [ "$code" = "$expected_code" ] || fail "expected exit code $expected_code, got $code: $(cat err)"
-}
+  start_run "$@" > out 2> err
+  expect_program_to_exit "$expected_code"
+)
 
 expect_text() {
   grep -qF -- "$2" "$1" || fail "expected '$2' in $1, but got: $(cat "$1")"
@@ -60,13 +81,6 @@ within_seconds() {
 }
 
 eventually() { within_seconds 30 "$@"; }
-
-# Waits for the background run whose id is in $program, and checks its exit code.
-expect_program_to_exit() {
-  code=0
-  wait "$program" || code=$?
-  [ "$code" = "$1" ] || fail "expected exit code $1, got $code: $(cat err)"
-}
 
 # Makes a full pipe named stalled, so that a write to it blocks, as under a pager that's waiting.
 stall() {

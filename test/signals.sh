@@ -7,8 +7,7 @@ hang='sleep 120 & echo $! > pid; wait'
 
 # Sends a signal once a command has begun to hang, and checks the exit code.
 interrupt() {
-  "$PROGRAM" desk --date 2027-01-07 --send > out 2> err &
-  program=$!
+  start_run > out 2> err
   eventually test -s desk/pid
   kill "-$1" "$program"
   expect_program_to_exit "$2"
@@ -46,8 +45,7 @@ interrupt_print() {
 new_desk
 set_command 'cat access.csv' access 'cat access.csv; touch exported'
 stall
-"$PROGRAM" desk --date 2027-01-07 --send > stalled 2> err 8>&- &
-program=$!
+start_run > stalled 2> err
 interrupt_print desk/exported out
 expect_nothing_sent
 expect_text err 'interrupted; no corrections were sent'
@@ -56,8 +54,7 @@ if grep 'may have applied' err; then fail "an update was started after the signa
 # Nor is the second, after one that came while a message about the first was waiting.
 new_desk
 stall
-"$PROGRAM" desk --date 2027-01-07 --send > out 2> stalled 8>&- &
-program=$!
+start_run > out 2> stalled
 interrupt_print desk/access.sent err
 expect_text err 'interrupted; no corrections were sent to delivery'
 [ ! -e desk/delivery.sent ] || fail "an update was started after the signal"
@@ -66,8 +63,7 @@ expect_text err 'interrupted; no corrections were sent to delivery'
 new_desk
 set_command 'cat > access.sent' update "echo working; sleep 1; $hang"
 stall
-"$PROGRAM" desk --date 2027-01-07 --send > out 2> stalled 8>&- &
-program=$!
+start_run > out 2> stalled
 eventually test -s desk/pid
 kill -TERM "$program"
 within_seconds 10 test ! -e "/proc/$(cat desk/pid)"

@@ -8,29 +8,27 @@ new_desk
 sed -i 's/"removal_limit": 25/"removal_limit": 5000/' desk/desk.json
 set_command 'cat access.csv' access \
   'seq -f %.0f,digital,2027-01-01,2027-12-31 2001 4000; echo END,2000'
-{
-  code=0
-  "$PROGRAM" desk --date 2027-01-07 --send --timeout 2s 2> err || code=$?
-  echo $code > code
-} | { head -c 1; sleep 4; cat; } > out
-[ "$(cat code)" = 3 ] || fail "expected exit code 3, got $(cat code): $(cat err)"
+mkfifo report
+{ head -c 1; sleep 4; cat; } < report > out &
+start_run --timeout 2s > report 2> err
+expect_program_to_exit 3
+wait
 expect_nothing_sent
 expect_text err 'printing the report took longer than the timeout; no corrections were sent'
 [ "$(grep -c 'access: stop' out)" = 2000 ] || fail "the report was cut short"
 
 # Starts a run whose output, errors or both aren't being read, and returns once it has been stuck
-# for about four seconds: start_unread STREAM OPTIONS
+# for about four seconds: start_unread STREAM STARTER OPTIONS
 start_unread() {
   stream=$1
   shift
   set_command 'cat access.csv' access 'cat access.csv; touch exported'
   stall
   case $stream in
-    output) "$PROGRAM" desk --date 2027-01-07 "$@" > stalled 2> err 8>&- & ;;
-    errors) "$PROGRAM" desk --date 2027-01-07 "$@" > out 2> stalled 8>&- & ;;
-    both) "$PROGRAM" desk --date 2027-01-07 "$@" > stalled 2>&1 8>&- & ;;
+    output) "$@" > stalled 2> err ;;
+    errors) "$@" > out 2> stalled ;;
+    both) "$@" > stalled 2>&1 ;;
   esac
-  program=$!
   eventually test -e desk/exported
   sleep 4
 }
@@ -38,7 +36,7 @@ start_unread() {
 # Whichever print waits for longer than the timeout, however short it is, no update starts after it.
 for stream in output errors both; do
   new_desk
-  start_unread $stream --send --timeout 2s
+  start_unread $stream start_run --timeout 2s
   drain_to printed
   if [ $stream = errors ]; then
     expect_program_to_exit 4
@@ -54,7 +52,7 @@ done
 # A shorter wait does no harm, though it keeps other runs out.
 for stream in output errors; do
   new_desk
-  start_unread $stream --send --timeout 60s
+  start_unread $stream start_run --timeout 60s
   expect_exit 2
   drain_to printed
   expect_program_to_exit 1
@@ -64,20 +62,20 @@ done
 # Nor does a late message, if there's nothing left to send.
 new_desk
 sed -i 's/sunday/daily/' desk/delivery.csv
-start_unread errors --send --timeout 2s
+start_unread errors start_run --timeout 2s
 drain_to printed
 expect_program_to_exit 1
 
 # A dry run waits for as long as it takes.
 new_desk
-start_unread output --dry-run --timeout 2s
+start_unread output start_dry_run --timeout 2s
 drain_to printed
 expect_program_to_exit 1
 expect_text printed '1002 access: start'
 
 # A signal that came during a late report still ends the program.
 new_desk
-start_unread output --send --timeout 2s
+start_unread output start_run --timeout 2s
 kill -TERM "$program"
 drain_to printed
 expect_program_to_exit 143

@@ -17,9 +17,8 @@ END_OF_TEXT
 
 # Nothing is sent if the report can't be written.
 new_desk
-code=0
-"$PROGRAM" desk --date 2027-01-07 --send > /dev/full 2> err || code=$?
-[ "$code" = 3 ] || fail "expected exit code 3 for a lost report, got $code: $(cat err)"
+start_run > /dev/full 2> err
+expect_program_to_exit 3
 expect_nothing_sent
 
 # An update ignores corrections that fit in the pipe.
@@ -61,8 +60,7 @@ expect_ended desk/pid
 new_desk
 set_command 'cat > access.sent' update 'echo working; echo $$ > pid; exec sleep 60'
 stall
-"$PROGRAM" desk --date 2027-01-07 --send --timeout 3s > out 2> stalled 8>&- &
-program=$!
+start_run --timeout 3s > out 2> stalled
 eventually test -s desk/pid
 within_seconds 15 test ! -e "/proc/$(cat desk/pid)"
 drain_to err
