@@ -17,7 +17,7 @@ expect_no_update_in() {
 
 # The link is moved while the exports run.
 new_desk
-set_command 'cat billing.csv' billing 'cat billing.csv; ln -sfn live ../desk'
+set_script_file billing 'cat billing.csv; ln -sfn live ../desk'
 two_desks
 ln -s trial desk
 expect_exit 3
@@ -27,7 +27,7 @@ expect_text err 'desk was moved or replaced; no corrections were sent'
 
 # The folders are swapped while the exports run.
 new_desk
-set_command 'cat billing.csv' billing 'cat billing.csv; mv ../desk ../trial; mv ../live ../desk'
+set_script_file billing 'cat billing.csv; mv ../desk ../trial; mv ../live ../desk'
 two_desks
 mv trial desk
 expect_exit 3
@@ -40,10 +40,11 @@ expect_text err 'desk was moved or replaced; no corrections were sent'
 signing_desk() {
   new_desk
   for system in billing access delivery; do
-    set_line "cat $system.csv" "cat $system.csv; echo $1 >> signed"
+    set_inline_command $system "cat $system.csv; echo $1 >> signed"
   done
   for system in access delivery; do
-    set_line "cat > $system.sent" "cat > $system.sent; echo $1 >> signed; eval \"\$after_$system\""
+    set_inline_command update-$system \
+      "cat > $system.sent; echo $1 >> signed; eval \"\$after_$system\""
   done
   rm -rf "$1"
   mv desk "$1"

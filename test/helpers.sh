@@ -11,17 +11,28 @@ new_desk() {
   cp "$example"/desk.json "$example"/*.csv desk
 }
 
-# Replaces one of the example's commands with a script: set_command OLD_COMMAND NAME SCRIPT
-set_command() {
-  printf '%s\n' "$3" > "desk/$2.sh"
-  sed -i "s|\"$1\"|\"exec sh $2.sh\"|" desk/desk.json
+# Prints what the example has for the command with this name.
+example_command() {
+  case $1 in
+    billing | access | delivery) echo "cat $1.csv" ;;
+    update-access | update-delivery) echo "cat > ${1#update-}.sent" ;;
+    *) fail "there's no command called $1" >&2 ;;
+  esac
 }
 
-# Replaces one of the example's commands with a line for the program's own shell: set_line OLD NEW
-set_line() {
+# Has a command run these lines from a file, by a plain sh: set_script_file NAME LINES
+set_script_file() {
+  usual=$(example_command "$1")
+  printf '%s\n' "$2" > "desk/$1.sh"
+  sed -i "s|\"$usual\"|\"exec sh $1.sh\"|" desk/desk.json
+}
+
+# Writes a command in desk.json itself, for the program's own shell: set_inline_command NAME LINE
+set_inline_command() {
+  usual=$(example_command "$1")
   in_json=$(printf '%s' "$2" | sed 's/["\\]/\\&/g')
-  settings=$(cat desk/desk.json)
-  printf '%s"%s"%s\n' "${settings%%\"$1\"*}" "$in_json" "${settings#*\"$1\"}" > desk/desk.json
+  json=$(cat desk/desk.json)
+  printf '%s"%s"%s\n' "${json%%\"$usual\"*}" "$in_json" "${json#*\"$usual\"}" > desk/desk.json
 }
 
 # Starts the program in the background, with these options, and keeps its id in $program and

@@ -9,10 +9,10 @@ half=$((subscribers / 2))
 row=%.0f,daily,2027-01-01
 
 new_desk
-set_command 'cat billing.csv' billing "seq -f $row,2027-01-31,,,active 1 2 $subscribers; echo END,$half"
-set_command 'cat access.csv' access "seq -f $row,2027-01-31 2 2 $subscribers; echo END,$half"
-set_command 'cat delivery.csv' delivery "seq -f $row,2027-01-31,, 2 2 $subscribers; echo END,$half"
-set_command 'cat > delivery.sent' update "cat > delivery.sent; $record_memory"
+set_script_file billing "seq -f $row,2027-01-31,,,active 1 2 $subscribers; echo END,$half"
+set_script_file access "seq -f $row,2027-01-31 2 2 $subscribers; echo END,$half"
+set_script_file delivery "seq -f $row,2027-01-31,, 2 2 $subscribers; echo END,$half"
+set_script_file update-delivery "cat > delivery.sent; $record_memory"
 expect_exit 1
 expect_little_memory "two findings for every subscriber"
 

@@ -11,31 +11,32 @@ locked_out="echo 0,digital,$dates,,,active"
 
 new_measured_desk() {
   new_desk
-  set_command 'cat billing.csv' billing "$locked_out; echo END,1"
-  set_command 'cat access.csv' access 'echo END,0'
-  set_command 'cat delivery.csv' delivery 'echo END,0'
-  set_command 'cat > access.sent' update "cat > access.sent; $record_memory"
+  set_script_file billing "$locked_out; echo END,1"
+  set_script_file access 'echo END,0'
+  set_script_file delivery 'echo END,0'
+  set_script_file update-access "cat > access.sent; $record_memory"
 }
 
 # Everyone agrees. Delivery starts late, so the others have to wait and can't be read ahead.
 new_measured_desk
-echo "$locked_out; seq -f %.0f,daily,$dates,,,active $rows; echo END,$((rows + 1))" > desk/billing.sh
-echo "seq -f %.0f,daily,$dates $rows; echo END,$rows" > desk/access.sh
-echo "sleep 2; seq -f %.0f,daily,$dates,, $rows; echo END,$rows" > desk/delivery.sh
+set_script_file billing \
+  "$locked_out; seq -f %.0f,daily,$dates,,,active $rows; echo END,$((rows + 1))"
+set_script_file access "seq -f %.0f,daily,$dates $rows; echo END,$rows"
+set_script_file delivery "sleep 2; seq -f %.0f,daily,$dates,, $rows; echo END,$rows"
 expect_exit 0
 expect_text desk/access.sent END,1
 expect_little_memory "subscribers who agree"
 
 # All the rows are for one subscriber, and no two are the same.
 new_measured_desk
-echo "seq -f 1,plan%.0f,$dates $rows; echo END,$rows" > desk/access.sh
+set_script_file access "seq -f 1,plan%.0f,$dates $rows; echo END,$rows"
 expect_exit 1
 expect_text out '1 access: conflicting duplicates (plan1 '
 expect_little_memory "one subscriber's duplicates"
 
 # An export is mostly blank lines, and an update prints a lot.
 new_measured_desk
-echo "yes '' | head -n 60000000; echo END,0" > desk/access.sh
-echo "cat > access.sent; head -c 60000000 /dev/zero; $record_memory" > desk/update.sh
+set_script_file access "yes '' | head -n 60000000; echo END,0"
+set_script_file update-access "cat > access.sent; head -c 60000000 /dev/zero; $record_memory"
 expect_exit 0
 expect_little_memory "blank lines and an update's output"

@@ -7,10 +7,10 @@ readers=1000
 
 new_desk
 sed -i 's/"plans"/"renewals": true, "plans"/' desk/desk.json
-set_command 'cat billing.csv' billing ''
-set_command 'cat access.csv' access 'echo END,0'
-set_command 'cat delivery.csv' delivery 'echo END,0'
-set_command 'cat > access.sent' update "cat > access.sent; $record_memory"
+set_script_file billing ''
+set_script_file access 'echo END,0'
+set_script_file delivery 'echo END,0'
+set_script_file update-access "cat > access.sent; $record_memory"
 
 # One term for each day from 2027-01-01 to 2029-09-26. Stepping by 377 scrambles their order.
 seq 1000 | awk '{ print "2027-01-01 +" $1 * 377 % 1000 " days" }' |

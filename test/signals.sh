@@ -15,7 +15,7 @@ interrupt() {
 
 # An export gets the chance to clean up.
 new_desk
-set_command 'cat access.csv' access "trap 'touch cleaned; exit' TERM; cat access.csv; $hang"
+set_script_file access "trap 'touch cleaned; exit' TERM; cat access.csv; $hang"
 interrupt TERM 143
 expect_nothing_sent
 expect_ended desk/pid
@@ -23,7 +23,7 @@ expect_ended desk/pid
 
 # An interrupted update is reported, and the next one isn't started.
 new_desk
-set_command 'cat > access.sent' update "$hang"
+set_script_file update-access "$hang"
 interrupt TERM 143
 expect_text err 'access may have applied some, all or none of its corrections'
 expect_text err 'interrupted; no corrections were sent to delivery'
@@ -43,7 +43,7 @@ interrupt_print() {
 
 # No update is started after a signal that came while the report was waiting for its reader.
 new_desk
-set_command 'cat access.csv' access 'cat access.csv; touch exported'
+set_script_file access 'cat access.csv; touch exported'
 stall
 start_run > stalled 2> err
 interrupt_print desk/exported out
@@ -61,7 +61,7 @@ expect_text err 'interrupted; no corrections were sent to delivery'
 
 # An update is stopped even while nobody is reading what it has printed.
 new_desk
-set_command 'cat > access.sent' update "echo working; sleep 1; $hang"
+set_script_file update-access "echo working; sleep 1; $hang"
 stall
 start_run > out 2> stalled
 eventually test -s desk/pid
@@ -72,11 +72,11 @@ expect_program_to_exit 143
 
 # Even SIGKILL leaves no process, temporary file or lock.
 new_desk
-set_command 'cat access.csv' access "$hang"
+set_script_file access "$hang"
 touch desk/pid
 ls -A desk > files
 interrupt KILL 137
 eventually test ! -e "/proc/$(cat desk/pid)"
 ls -A desk | diff files -
-echo 'cat access.csv' > desk/access.sh
+set_script_file access 'cat access.csv'
 expect_exit 1

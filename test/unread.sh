@@ -6,7 +6,7 @@ set -eu
 # The report has 2,000 stops, and its reader comes after the timeout.
 new_desk
 sed -i 's/"removal_limit": 25/"removal_limit": 5000/' desk/desk.json
-set_command 'cat access.csv' access \
+set_script_file access \
   'seq -f %.0f,digital,2027-01-01,2027-12-31 2001 4000; echo END,2000'
 mkfifo report
 { head -c 1; sleep 4; cat; } < report > out &
@@ -22,7 +22,7 @@ expect_text err 'printing the report took longer than the timeout; no correction
 start_unread() {
   stream=$1
   shift
-  set_command 'cat access.csv' access 'cat access.csv; touch exported'
+  set_script_file access 'cat access.csv; touch exported'
   stall
   case $stream in
     output) "$@" > stalled 2> err ;;

@@ -23,14 +23,14 @@ expect_nothing_sent
 
 # An update ignores corrections that fit in the pipe.
 new_desk
-set_command 'cat > access.sent' update 'sleep 0.2'
+set_script_file update-access 'sleep 0.2'
 expect_exit 4
 expect_text err "the access update failed: it didn't read all of its input"
 
 # An update leaves a process behind, with or without its output.
 for redirect in '' '> /dev/null'; do
   new_desk
-  set_command 'cat > access.sent' update "cat > access.sent; sleep 60 $redirect & echo \$! > pid"
+  set_script_file update-access "cat > access.sent; sleep 60 $redirect & echo \$! > pid"
   expect_exit 4
   expect_text err 'the access update failed: it left a process running'
   expect_ended desk/pid
@@ -38,27 +38,27 @@ done
 
 # The next cases have more corrections than a pipe holds.
 new_desk
-set_command 'cat billing.csv' billing \
+set_script_file billing \
   'seq -f %.0f,digital,2027-01-01,2027-01-31,,,active 2001 22000; echo END,20000'
 
 # An update prints as much as it reads, and that stays out of the report.
-set_command 'cat > access.sent' update 'cat'
+set_script_file update-access 'cat'
 expect_exit 0 --timeout 60s
 expect_text err END,20004
 if grep -q END out; then fail "an update's output is in the report"; fi
 
 # An update quits partway, and one stops reading.
-echo 'head -1' > desk/update.sh
+set_script_file update-access 'head -1'
 expect_exit 4 --timeout 60s
 expect_text err "the access update failed: it didn't read all of its input"
-echo 'echo $$ > pid; exec sleep 60' > desk/update.sh
+set_script_file update-access 'echo $$ > pid; exec sleep 60'
 expect_exit 4 --timeout 5s
 expect_text err 'the access update failed: it timed out'
 expect_ended desk/pid
 
 # The timeout holds even while nobody is reading what the update has printed.
 new_desk
-set_command 'cat > access.sent' update 'echo working; echo $$ > pid; exec sleep 60'
+set_script_file update-access 'echo working; echo $$ > pid; exec sleep 60'
 stall
 start_run --timeout 3s > out 2> stalled
 eventually test -s desk/pid
