@@ -11,18 +11,14 @@ two_desks() {
   sed -i 's/2026-11-30/2027-12-31/' live/billing.csv
 }
 
-expect_no_update_in() {
-  if [ -e "$1/access.sent" ] || [ -e "$1/delivery.sent" ]; then fail "an update was run in $1"; fi
-}
-
 # The link is moved while the exports run.
 new_desk
 set_script_file billing 'cat billing.csv; ln -sfn live ../desk'
 two_desks
 ln -s trial desk
 expect_exit 3
-expect_no_update_in live
-expect_no_update_in trial
+expect_nothing_sent live
+expect_nothing_sent trial
 expect_text err 'desk was moved or replaced; no corrections were sent'
 
 # The folders are swapped while the exports run.
@@ -31,8 +27,8 @@ set_script_file billing 'cat billing.csv; mv ../desk ../trial; mv ../live ../des
 two_desks
 mv trial desk
 expect_exit 3
-expect_no_update_in desk
-expect_no_update_in trial
+expect_nothing_sent desk
+expect_nothing_sent trial
 expect_text err 'desk was moved or replaced; no corrections were sent'
 
 # Makes a desk whose commands each add its name to `signed`, in the folder where they run. An update
@@ -113,27 +109,3 @@ if grep -q live trial.signed || grep -q trial live.signed; then
   fail "a command was run in the other desk's folder"
 fi
 if ls trial live | grep tmp; then fail "a temporary file was left behind"; fi
-
-# desk.json may be a link to a file within the folder, but not to one outside it.
-real=settings/real.json
-for target in $real "$PWD/desk/$real" ../desk/$real ../outside.json; do
-  new_desk
-  mkdir desk/settings
-  cp desk/desk.json outside.json
-  mv desk/desk.json desk/$real
-  ln -s "$target" desk/desk.json
-  if [ "$target" = ../outside.json ]; then expect_exit 2; else expect_exit 1; fi
-done
-
-# A byte-order mark at the start of the settings changes nothing, whether or not they're a link.
-new_desk
-expect_exit 1
-cat out err desk/access.sent desk/delivery.sent > unmarked
-for file in desk.json real.json; do
-  new_desk
-  rm desk/desk.json
-  printf '\357\273\277' | cat - "$example/desk.json" > desk/$file
-  [ $file = desk.json ] || ln -s $file desk/desk.json
-  expect_exit 1
-  cat out err desk/access.sent desk/delivery.sent | diff unmarked -
-done

@@ -76,8 +76,12 @@ expect_ended() {
   if kill -0 "$(cat "$1")" 2> /dev/null; then fail "the process in $1 is still running"; fi
 }
 
+# Checks that no update was run in this folder, or in desk/ if none is given.
 expect_nothing_sent() {
-  if [ -e desk/access.sent ] || [ -e desk/delivery.sent ]; then fail "an update was run"; fi
+  folder=${1:-desk}
+  if [ -e "$folder/access.sent" ] || [ -e "$folder/delivery.sent" ]; then
+    fail "an update was run in $folder"
+  fi
 }
 
 # Runs a command until it succeeds, for up to this many seconds.
@@ -111,6 +115,13 @@ drain_to() {
 # The last update runs this once it has read its input, to note the program's peak memory in kB.
 record_memory='until [ -s ../program.pid ]; do sleep 0.05; done
   awk "/^VmHWM:/ { print \$2 }" "/proc/$(cat ../program.pid)/status" > peak'
+
+# Makes a desk whose exports are empty, and whose access update records the program's memory.
+new_measured_desk() {
+  new_desk
+  for system in billing access delivery; do set_script_file $system 'echo END,0'; done
+  set_script_file update-access "cat > access.sent; $record_memory"
+}
 
 # The program needs about 4 MB. The limit leaves room for another machine, but not for an export.
 expect_little_memory() {

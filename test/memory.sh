@@ -9,14 +9,6 @@ dates=2027-01-01,2027-01-31
 # Every run here starts this reader, so that the access update is run.
 locked_out="echo 0,digital,$dates,,,active"
 
-new_measured_desk() {
-  new_desk
-  set_script_file billing "$locked_out; echo END,1"
-  set_script_file access 'echo END,0'
-  set_script_file delivery 'echo END,0'
-  set_script_file update-access "cat > access.sent; $record_memory"
-}
-
 # Everyone agrees. Delivery starts late, so the others have to wait and can't be read ahead.
 new_measured_desk
 set_script_file billing \
@@ -29,6 +21,7 @@ expect_little_memory "subscribers who agree"
 
 # All the rows are for one subscriber, and no two are the same.
 new_measured_desk
+set_script_file billing "$locked_out; echo END,1"
 set_script_file access "seq -f 1,plan%.0f,$dates $rows; echo END,$rows"
 expect_exit 1
 expect_text out '1 access: conflicting duplicates (plan1 '
@@ -36,6 +29,7 @@ expect_little_memory "one subscriber's duplicates"
 
 # An export is mostly blank lines, and an update prints a lot.
 new_measured_desk
+set_script_file billing "$locked_out; echo END,1"
 set_script_file access "yes '' | head -n 60000000; echo END,0"
 set_script_file update-access "cat > access.sent; head -c 60000000 /dev/zero; $record_memory"
 expect_exit 0
