@@ -129,6 +129,8 @@ libraries on trust. These are the main results, and `stet prove --list-claims` l
 - A reader who is locked out of a service that they're owed is let in or listed for a person, whatever
   passes the desk names.
 - A start or a change of delivery keeps every remaining day of a vacation hold.
+- Paying ahead never adds a stop to today's run. But a smaller plan ends the old one's grace when it
+  begins, and can bring a stop then.
 - Once a conflict is found, it goes to a person, and that reader gets no correction.
 - Once a correction is applied, another run that day finds nothing more for that service.
 - If the stops exceed the desk's limit, all of them are held back, and nothing else is.

@@ -130,6 +130,8 @@ pub proof fn paying_ahead_causes_no_stop(
   }
 
   prove policy.owes(service, billed) == policy.owes(service, renewed)
+
+  // If a doubt kept the service from being stopped, the added term doesn't settle it.
   prove every doubt: Doubt {
     if not policy.owes(service, billed) and policy.has_doubt(doubt, service, billed, current) {
       policy.has_doubt(doubt, service, renewed, current)
